@@ -1,0 +1,26 @@
+// Points on a flat map, in whole meters.
+
+// 26 bits are what a message has room for. That's 33,554 km either way, which covers any map grid.
+pub type Coordinate = Int where -(1 << 25) <= it < 1 << 25
+
+// A distance between two points of the map.
+pub type Meters = Int where 0 <= it <= 1 << 27
+
+// x is meters to the east, and y is meters to the north.
+pub data Point { x: Coordinate, y: Coordinate }
+
+// Whether the straight line between two points is no longer than the limit. Nothing is rounded.
+pub fn Point.is_within(self, limit: Meters, other: Point) -> Bool {
+  @squared_distance(other) <= limit * limit
+}
+
+// Returns the length of the straight line between two points, to the nearest meter.
+pub fn Point.distance(self, other: Point) -> Meters {
+  ((4 * @squared_distance(other)).isqrt() + 1) / 2
+}
+
+fn Point.squared_distance(self, other: Point) -> Int {
+  east = other.x - @x
+  north = other.y - @y
+  east * east + north * north
+}

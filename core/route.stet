@@ -1,0 +1,137 @@
+// A route, and its timetable: where a bus that keeps to the usual speeds and stop times is at each
+// moment of a trip.
+//
+// The bus and the depot must get the same answers on any machine, so there are only integers here.
+import ./point { Meters, Point }
+
+// The timetable counts in steps of 1/16 s, in which a bus covers about a meter or less.
+internal const steps_per_second = 16
+
+// A message has 20 bits for a step, so a trip can take up to 18 hours.
+internal const max_steps = 1 << 20
+
+// The rates of a Stretch have this many bits after the point.
+const fraction_bits = 24
+
+// A time in the timetable, counted from the start of the trip.
+internal type Step = Int where 0 <= it < max_steps
+
+pub type Speed = u16 where it >= 1
+
+// A straight drive from the end of the leg before, and then a wait if there's a stop at its end.
+pub data Leg { to: Point, kmh: Speed, stop_seconds: u16 = 0 }
+
+// A point on a route, and how many meters a bus drives from the route's start to reach it.
+internal data Spot { point: Point, along: Int }
+
+pub type BadRoute = no_legs | too_long
+
+BadRoute is Shown {
+  fn text(self) -> Text {
+    match self {
+      :no_legs => "a route needs at least one leg"
+      :too_long => "a trip can take at most {max_steps / steps_per_second} seconds"
+    }
+  }
+}
+
+// A leg, with its place in the timetable. The bus drives from `departs` for `drive` steps, and then
+// waits until `ends`. The rates are meters per step, so that a guess needs no division.
+type Stretch {
+  from: Point,
+  to: Point,
+  along: Int,
+  length: Meters,
+  departs: Step,
+  drive: Int,
+  ends: Int,
+  east_rate: Int,
+  north_rate: Int,
+  along_rate: Int,
+}
+
+pub type Route {
+  pub readonly start: Point,
+  pub readonly is_loop: Bool,
+  pub readonly meters: Int,
+  internal readonly steps: Int,
+  stretches: List<Stretch>,
+  // For each second of the trip, the stretch that the bus is on as that second begins.
+  stretch_by_second: List<u32>,
+} where 1 <= steps <= max_steps
+
+// A route that ends at its start is a loop, which a bus drives again and again.
+pub fn Route.new(start: Point, legs: [Leg]) -> Route fails BadRoute {
+  if legs.is_empty() { fail :no_legs }
+
+  var stretches = List<Stretch>(), stretch_by_second = List<u32>()
+  var from = start, meters = 0, steps = 0
+  for index, leg in legs {
+    stretch = Stretch.new(from, leg, meters, Step.of(steps) else fail :too_long)
+    if stretch.ends > max_steps { fail :too_long }
+    stretches.push(stretch)
+    stretch_by_second.grow_to(stretch.ends.ceil_div(steps_per_second), u32(index))
+    from = leg.to
+    meters += stretch.length
+    steps = stretch.ends
+  }
+
+  Route { start, is_loop: from == start, meters, steps, stretches, stretch_by_second }
+}
+
+fn Stretch.new(from: Point, leg: Leg, along: Int, departs: Step) -> Stretch {
+  length = from.distance(leg.to)
+
+  // 1 km/h is 10 m in 36 s. Even a leg of no length takes a step, so that each has its own time.
+  drive = max(1, divide_rounded(length * 36 * steps_per_second, Int(leg.kmh) * 10))
+  Stretch {
+    from,
+    to: leg.to,
+    along,
+    length,
+    departs,
+    drive,
+    ends: departs + drive + Int(leg.stop_seconds) * steps_per_second,
+    east_rate: (leg.to.x - from.x) * (1 << fraction_bits) / drive,
+    north_rate: (leg.to.y - from.y) * (1 << fraction_bits) / drive,
+    along_rate: length * (1 << fraction_bits) / drive,
+  }
+}
+
+// Returns the step that comes some steps after another. A loop starts over, and any other route
+// stays at its end.
+internal fn Route.advance(self, step: Step, by_steps: Size) -> Step {
+  claim result < @steps
+
+  later = step + by_steps
+  if later < @steps { later } else if @is_loop { later % @steps } else { @steps - 1 }
+}
+
+// Returns where the timetable has the bus at a step. This takes constant time.
+internal fn Route.spot_at(self, step: Step) -> Spot {
+  require step < @steps
+
+  @stretch_at(step).spot_at(step)
+}
+
+fn Route.stretch_at(self, step: Step) -> read Stretch {
+  var index = Int(@stretch_by_second[step / steps_per_second])
+  while @stretches[index].ends <= step { index += 1 }
+  @stretches[index]
+}
+
+// A step's spot is where the bus is as the step ends, so the last one is at the very end.
+fn Stretch.spot_at(self, step: Step) -> Spot {
+  driven = step + 1 - @departs
+  if driven >= @drive { return Spot { point: @to, along: @along + @length } }
+
+  x = @from.x + meters_covered(@east_rate, driven)
+  y = @from.y + meters_covered(@north_rate, driven)
+  Spot { point: Point { x, y }, along: @along + meters_covered(@along_rate, driven) }
+}
+
+fn meters_covered(rate: Int, steps: Int) -> Int {
+  (rate * steps + (1 << (fraction_bits - 1))) >> fraction_bits
+}
+
+fn divide_rounded(amount: Int, divisor: Int) -> Int { (amount + divisor / 2).floor_div(divisor) }

@@ -1,0 +1,34 @@
+// Routes for the tests. At 36 km/h, a bus covers 10 m in a second.
+import ./point { Point }
+import ./route { Leg, Route }
+
+pub fn at(x: Int, y: Int) -> Point { Point { x, y } }
+
+pub fn leg(x: Int, y: Int, stop_seconds: u16 = 0) -> Leg {
+  Leg { to: at(x, y), kmh: 36, stop_seconds }
+}
+
+// 1 km east, a stop of 20 s, and 500 m north. It takes 170 s.
+pub fn corner() -> Route { Route.new(at(0, 0), [leg(1000, 0, 20), leg(1000, 500)]) }
+
+// A loop around a square with sides of 1 km, with a stop of 20 s halfway. It takes 420 s.
+pub fn square() -> Route {
+  Route.new(at(0, 0), [leg(1000, 0), leg(1000, 1000, 20), leg(0, 1000), leg(0, 0)])
+}
+
+// A leg that's small enough for generated routes to cross and overlap themselves.
+pub data SmallLeg { x: i8, y: i8, kmh: TownSpeed, stop_seconds: u8 }
+
+pub type TownSpeed = u8 where 5 <= it <= 100
+
+// Generated legs follow a first one, so that there's always a route.
+pub fn town_legs(small: [SmallLeg], is_loop: Bool) -> List<Leg> {
+  var legs: List<Leg> = [leg(200, 0)]
+  for each_leg in small.first_items(20) {
+    to = at(Int(each_leg.x) * 7, Int(each_leg.y) * 7)
+    legs.push(Leg { to, kmh: each_leg.kmh, stop_seconds: each_leg.stop_seconds })
+  }
+
+  if is_loop { legs.push(leg(0, 0)) }
+  legs
+}
