@@ -2,6 +2,8 @@
 // moment of a trip.
 //
 // The bus and the depot must get the same answers on any machine, so there are only integers here.
+part matching
+
 import ./point { Meters, Point }
 
 // The timetable counts in steps of 1/16 s, in which a bus covers about a meter or less.

@@ -62,3 +62,48 @@ test "a spot is the plain timetable's, rounded" (small: List<SmallLeg>, is_loop:
     expect (F64(spot.along) - along).abs() < 0.51
   }
 }
+
+const standing = Motion { east: 0, north: 0, seconds: 3 }
+
+fn Route.along_of(
+  self,
+  position: Point,
+  motion: Motion = standing,
+  expected: Step? = none,
+) -> Int? {
+  @locate(position, 30, motion, expected).map(step => @spot_at(step).along)
+}
+
+test "a position near the route becomes a distance along it" {
+  route = corner()
+  expect route.along_of(at(400, 12)) == 400
+  expect route.along_of(at(990, 200)) == 1200
+  expect route.along_of(at(1010, -10)) == 1000
+  expect route.along_of(at(400, -30)) == 400
+  expect route.along_of(at(400, -31)) is none
+  expect route.along_of(at(1025, -25)) is none
+}
+
+test "on a street that's driven both ways, the bus's direction decides" {
+  route = Route.new(at(0, 0), [leg(1000, 0), leg(0, 0)])
+  expect route.along_of(at(300, 0), Motion { east: 20, north: 0, seconds: 3 }, 2720) == 300
+  expect route.along_of(at(300, 0), Motion { east: -20, north: 0, seconds: 3 }, 480) == 1700
+}
+
+test "where the direction doesn't help, the expected step decides" {
+  route = Route.new(at(0, 0), [leg(1000, 0), leg(0, 0)])
+  expect route.along_of(at(300, 0), expected: 500) == 300
+  expect route.along_of(at(300, 0), expected: 2700) == 1700
+}
+
+test "each point of a route is found" (small: List<SmallLeg>, is_loop: Bool, motion: Motion) {
+  route = Route.new(at(0, 0), town_legs(small, is_loop))
+  for step in 0..route.steps by 211 {
+    expect route.locate(route.spot_at(step).point, 3, motion, none) is not none
+  }
+}
+
+test "any position can be matched to any leg" (from: Point, to: Point, position: Point) {
+  route = Route.new(from, [Leg { to, kmh: 65_535 }])
+  expect route.locate(position, 1 << 27, standing, none) is not none
+}

@@ -1,0 +1,74 @@
+// Turns a position into a distance along the route, and that into a step of the timetable.
+//
+// A route may use a street twice, or cross itself, so several steps can fit one position. A poor
+// choice among them costs another correction, but is still within the tolerance.
+part of route
+
+// How far a bus has moved in its last few seconds.
+internal data Motion { east: i32, north: i32, seconds: Size }
+
+// Returns a step whose spot is within the tolerance of a position, or none if it's off the route.
+// `expected` is the step that the bus was thought to be at.
+internal fn Route.locate(
+  self,
+  position: Point,
+  tolerance: Meters,
+  motion: Motion,
+  expected: Step?,
+) -> Step? {
+  claim if result is some(step) {
+    step < @steps and @spot_at(step).point.is_within(tolerance, position)
+  }
+
+  var best: Step? = none, least_doubt = (Int.max_value(), 0)
+  for stretch in @stretches {
+    if not stretch.may_be_within(tolerance, position) { continue }
+    step = stretch.step_at(stretch.project(position))
+    point = @spot_at(step).point
+    if not point.is_within(tolerance, position) { continue }
+
+    // Facing the right way counts for more than being near, and that for more than being on time.
+    surprise = if expected is some(other) { @steps_between(step, other) } else { 0 }
+    wrong_way = if stretch.progress(motion) < 0 { 2 * tolerance } else { 0 }
+    off_time = min(surprise / (8 * steps_per_second), tolerance / 2)
+    doubt = (wrong_way + point.distance(position) + off_time, surprise)
+    if doubt < least_doubt { (best, least_doubt) = (some(step), doubt) }
+  }
+
+  best
+}
+
+// On a loop, this takes the shorter way around.
+fn Route.steps_between(self, a: Step, b: Step) -> Int {
+  apart = (a - b).abs()
+  if @is_loop { min(apart, @steps - apart) } else { apart }
+}
+
+// A quick test against the box around the stretch, which rules out nearly all of a route.
+fn Stretch.may_be_within(self, tolerance: Meters, position: Point) -> Bool {
+  min(@from.x, @to.x) - tolerance <= position.x <= max(@from.x, @to.x) + tolerance
+    and min(@from.y, @to.y) - tolerance <= position.y <= max(@from.y, @to.y) + tolerance
+}
+
+// Returns the distance along the route of the stretch's nearest point to a position.
+fn Stretch.project(self, position: Point) -> Int {
+  east = @to.x - @from.x
+  north = @to.y - @from.y
+  ahead = (position.x - @from.x) * east + (position.y - @from.y) * north
+  whole = east * east + north * north
+  if ahead <= 0 { return @along }
+  if ahead >= whole { return @along + @length }
+  @along + Int((i128(ahead) * @length + whole / 2) / whole)
+}
+
+// Returns the step at which the bus gets to a distance along the route, before any wait there.
+fn Stretch.step_at(self, along: Int) -> Step {
+  if along == @along { return @departs }
+  @departs + max(0, divide_rounded((along - @along) * @drive, @length) - 1)
+}
+
+// Returns how many meters of a motion were in the stretch's direction.
+fn Stretch.progress(self, motion: Motion) -> Int {
+  if @length == 0 { return 0 }
+  ((@to.x - @from.x) * motion.east + (@to.y - @from.y) * motion.north) / @length
+}
