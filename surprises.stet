@@ -4,15 +4,17 @@
 pub module
 
 import ./core/point
+import ./core/predictor
 import ./core/route
 
-pub type Speed = route.Speed
-
-pub type Meters = point.Meters
-
 pub type Coordinate = point.Coordinate
+pub type Meters = point.Meters
 pub type Point = point.Point
 
+pub type Speed = route.Speed
 pub type Leg = route.Leg
 pub type Route = route.Route
 pub type BadRoute = route.BadRoute
+
+pub type Tick = predictor.Tick
+pub type Place = predictor.Place
