@@ -6,6 +6,7 @@ pub module
 import ./core/point
 import ./core/predictor
 import ./core/route
+import ./core/wire
 
 pub type Coordinate = point.Coordinate
 pub type Meters = point.Meters
@@ -18,3 +19,7 @@ pub type BadRoute = route.BadRoute
 
 pub type Tick = predictor.Tick
 pub type Place = predictor.Place
+
+pub type Kind = wire.Kind
+pub type Message = wire.Message
+pub type Refused = wire.Refused

@@ -4,6 +4,7 @@
 // The bus and the depot must get the same answers on any machine, so there are only integers here.
 part matching
 
+import crc
 import ./point { Meters, Point }
 
 // The timetable counts in steps of 1/16 s, in which a bus covers about a meter or less.
@@ -57,6 +58,8 @@ pub type Route {
   pub readonly is_loop: Bool,
   pub readonly meters: Int,
   internal readonly steps: Int,
+  // A hash of the start and the legs. A depot refuses the messages of a route with another tag.
+  pub readonly tag: u8,
   stretches: List<Stretch>,
   // For each second of the trip, the stretch that the bus is on as that second begins.
   stretch_by_second: List<u32>,
@@ -78,7 +81,20 @@ pub fn Route.new(start: Point, legs: [Leg]) -> Route fails BadRoute {
     steps = stretch.ends
   }
 
-  Route { start, is_loop: from == start, meters, steps, stretches, stretch_by_second }
+  tag = tag_of(start, legs)
+  Route { start, is_loop: from == start, meters, steps, tag, stretches, stretch_by_second }
+}
+
+fn tag_of(start: Point, legs: [Leg]) -> u8 {
+  var bytes = List<u8>()
+  for number in [start.x, start.y] { bytes.put_le32(u32.wrap(number)) }
+  for leg in legs {
+    for number in [leg.to.x, leg.to.y] { bytes.put_le32(u32.wrap(number)) }
+    bytes.put_le16(leg.kmh)
+    bytes.put_le16(leg.stop_seconds)
+  }
+
+  u8.wrap(crc.crc32(0, bytes))
 }
 
 fn Stretch.new(from: Point, leg: Leg, along: Int, departs: Step) -> Stretch {
