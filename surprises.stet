@@ -3,9 +3,11 @@
 
 pub module
 
+import ./core/bus
 import ./core/point
 import ./core/predictor
 import ./core/route
+import ./core/terms
 import ./core/wire
 
 pub type Coordinate = point.Coordinate
@@ -23,3 +25,9 @@ pub type Place = predictor.Place
 pub type Kind = wire.Kind
 pub type Message = wire.Message
 pub type Refused = wire.Refused
+
+pub type Interval = terms.Interval
+pub type Terms = terms.Terms
+
+pub type Bus = bus.Bus
+pub type OutOfOrder = bus.OutOfOrder

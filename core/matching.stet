@@ -72,3 +72,14 @@ fn Stretch.progress(self, motion: Motion) -> Int {
   if @length == 0 { return 0 }
   ((@to.x - @from.x) * motion.east + (@to.y - @from.y) * motion.north) / @length
 }
+
+// Returns how fast a motion was, as a percentage of the usual speed at a step. It's none if the
+// bus has only just been seen.
+internal fn Route.percent_of_usual(self, step: Step, motion: Motion) -> Int? {
+  require step < @steps
+
+  stretch = @stretch_at(step)
+  usual = stretch.along_rate * steps_per_second
+  if motion.seconds == 0 or usual == 0 { return none }
+  stretch.progress(motion) * 100 * (1 << fraction_bits) / usual / motion.seconds
+}

@@ -1,0 +1,91 @@
+// The bus's side, which decides when the depot has to be told something.
+import ./point { Point }
+import ./predictor { Anchor, Guess, Pace, Place, Tick, usual_pace }
+import ./route { Motion, Route }
+import ./terms { Terms }
+import ./wire { Kind, Message, Report }
+
+// Speed is measured over this many positions, since the noise of one would swamp it.
+const trail_size = 3
+
+type Fix { tick: Tick, position: Point }
+
+pub type Bus {
+  pub readonly route: Route,
+  pub readonly terms: Terms,
+  // What the last message said.
+  internal readonly anchor: Anchor? = none,
+  // The latest positions, newest first.
+  trail: [Fix; trail_size]? = none,
+}
+
+// A tick has to come after the one before it.
+pub data OutOfOrder { tick: Tick, previous: Tick }
+
+OutOfOrder is Shown {
+  fn text(self) -> Text { "tick {@tick} doesn't come after tick {@previous}" }
+}
+
+pub fn Bus.new(take route: Route, terms: Terms = Terms {}) -> Bus { Bus { route, terms } }
+
+// Takes the bus's position at a tick, and returns the message to send, if one is needed. Ticks may
+// be skipped, but nothing is promised for those.
+pub fn Bus.observe(edit self, now: Tick, position: Point) -> Message? fails OutOfOrder {
+  claim never allocates
+
+  if @last_tick() is some(previous) and now <= previous { fail OutOfOrder { tick: now, previous } }
+
+  report = @report_needed(now, position)
+  @remember(Fix { tick: now, position })
+  needed = try report
+  @anchor = needed.anchor
+  wire.encode(@route, needed)
+}
+
+// Returns where the depot shows the bus if it has the last message, or none for a tick before that.
+pub fn Bus.guess(self, now: Tick) -> Place? {
+  anchor = try @anchor
+  if now < anchor.tick { return none }
+  anchor.predict(@route, now).place(@route)
+}
+
+internal fn Bus.last_tick(self) -> Tick? { (try @trail)[0].tick }
+
+fn Bus.report_needed(self, now: Tick, position: Point) -> Report? {
+  anchor = @anchor else return report(:correction, now, @better_guess(now, position, none))
+  guess = anchor.predict(@route, now)
+  if not guess.place(@route).point.is_within(@terms.tolerance, position) {
+    return report(:correction, now, @better_guess(now, position, guess))
+  }
+
+  if now - anchor.tick >= @terms.heartbeat_seconds { report(:heartbeat, now, guess) } else { none }
+}
+
+fn report(kind: Kind, tick: Tick, guess: Guess) -> Report {
+  Report { kind, anchor: Anchor { tick, guess } }
+}
+
+// Returns a guess that's good enough now, and is likely to stay so.
+fn Bus.better_guess(self, now: Tick, position: Point, failed: Guess?) -> Guess {
+  motion = @motion(now, position)
+  expected = if failed is some(:on_route(step, _)) { some(step) } else { none }
+  found =
+    @route.locate(position, @terms.tolerance, motion, expected) else return :off_route(position)
+  :on_route(found, pace_for(@route.percent_of_usual(found, motion) else 100))
+}
+
+fn pace_for(percent: Int) -> Pace { ((percent * usual_pace + 50) / 100).clamp(0, 7) }
+
+fn Bus.motion(self, now: Tick, position: Point) -> Motion {
+  trail = @trail else return Motion { east: 0, north: 0, seconds: 0 }
+
+  // If positions are several ticks apart, a newer one than the oldest is far enough back.
+  from = trail.first_where(fix => now - fix.tick >= trail_size) else trail[trail_size - 1]
+  east = i32(position.x - from.position.x)
+  north = i32(position.y - from.position.y)
+  Motion { east, north, seconds: now - from.tick }
+}
+
+fn Bus.remember(edit self, fix: Fix) {
+  @trail = if @trail is some(trail) { [fix, trail[0], trail[1]] } else { [fix; trail_size] }
+}

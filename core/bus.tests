@@ -1,0 +1,65 @@
+import ./samples { at, corner }
+
+// Where a bus on the corner route is if it keeps exactly to the usual times.
+fn on_time(tick: Tick) -> Point {
+  if tick <= 120 { at(min(tick * 10, 1000), 0) } else { at(1000, min((tick - 120) * 10, 500)) }
+}
+
+// Returns the tick, kind and size of each message that the bus sends on the corner route.
+fn messages(ticks: Tick, position_at: fn(Tick) -> Point) -> List<(Int, Kind, Int)> {
+  var bus = Bus.new(corner()), sent = List<(Int, Kind, Int)>()
+  for now in 0..ticks {
+    if bus.observe(now, position_at(now)) is some(message) {
+      sent.push((now, message.kind, message.bytes().size))
+    }
+  }
+
+  sent
+}
+
+test "a predictable bus says where it starts, and then sends only heartbeats" {
+  expect messages(200, on_time)
+    == [(0, :correction, 6), (60, :heartbeat, 6), (120, :heartbeat, 6), (180, :heartbeat, 6)]
+}
+
+test "a red light costs one correction to stop, and one to go" {
+  sent = messages(90, now => on_time(if now < 20 { now } else { max(20, now - 40) }))
+  expect sent == [(0, :correction, 6), (23, :correction, 6), (64, :correction, 6)]
+}
+
+test "slow traffic costs one correction" {
+  expect messages(60, now => at(now * 5, 0)) == [(0, :correction, 6), (6, :correction, 6)]
+}
+
+test "a guess that's exactly at the tolerance is good enough" {
+  var bus = Bus.new(corner())
+  _ = bus.observe(0, at(500, 500))
+  expect bus.observe(1, at(518, 524)) is none
+  expect bus.observe(2, at(519, 524))?.kind == :correction
+}
+
+test "a detour switches to coordinates, and back at its end" {
+  var bus = Bus.new(corner())
+  _ = bus.observe(0, at(100, 0))
+  expect bus.observe(5, at(100, 50))?.bytes().size == 7
+  expect bus.guess(50) == Place { point: at(100, 50), along: none }
+  expect bus.observe(10, at(150, 0))?.bytes().size == 6
+  expect bus.guess(10) == Place { point: at(150, 0), along: 150 }
+}
+
+test "a heartbeat in the middle of a stop doesn't change the guess" {
+  var bus = Bus.new(corner(), Terms { heartbeat_seconds: 110 })
+  _ = bus.observe(0, on_time(0))
+  before = bus.guess(150)
+  expect bus.observe(110, at(1005, 5))?.kind == :heartbeat
+  expect bus.guess(150) == before
+}
+
+test "a tick that isn't later than the last is refused, and changes nothing" {
+  var bus = Bus.new(corner())
+  _ = bus.observe(10, on_time(10))
+  expect bus.observe(11, on_time(11)) is none
+  before = copy bus
+  expect bus.observe(each(0, 10, 11), at(5000, 5000)) fails OutOfOrder { previous: 11, .. }
+  expect bus.anchor == before.anchor and bus.trail == before.trail
+}
