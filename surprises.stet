@@ -8,6 +8,7 @@ import ./core/point
 import ./core/predictor
 import ./core/route
 import ./core/terms
+import ./core/tracker
 import ./core/wire
 
 pub type Coordinate = point.Coordinate
@@ -31,3 +32,7 @@ pub type Terms = terms.Terms
 
 pub type Bus = bus.Bus
 pub type OutOfOrder = bus.OutOfOrder
+
+pub type Tracker = tracker.Tracker
+pub type Receipt = tracker.Receipt
+pub type Sighting = tracker.Sighting

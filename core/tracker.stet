@@ -1,0 +1,55 @@
+// The depot's side. It keeps a Tracker for each bus.
+import ./predictor { Anchor, Place, Tick }
+import ./route { Route }
+import ./terms { Terms }
+import ./wire { Refused }
+
+pub type Tracker {
+  pub readonly route: Route,
+  pub readonly terms: Terms,
+  // What the newest message said.
+  internal readonly anchor: Anchor? = none,
+}
+
+// What a good message turned out to be. An outdated one was sent before one that has already
+// arrived, and changes nothing.
+pub type Receipt = correction | heartbeat | outdated
+
+// What the depot shows. A stale bus stays where its last message put it, and has that message's
+// tick, since a guess that drove on would be a bus that may not exist.
+pub type Sighting = unheard | live(Place) | stale(Place, Tick)
+
+pub fn Tracker.new(take route: Route, terms: Terms = Terms {}) -> Tracker {
+  Tracker { route, terms }
+}
+
+// Takes a message that arrived at a tick. Messages may be late, repeated or out of order.
+pub fn Tracker.receive(edit self, now: Tick, bytes: [u8]) -> Receipt fails Refused {
+  claim never allocates
+
+  report = wire.decode(@route, bytes, now)
+
+  // An anchor that's after `now` dates from before the depot's clock was set back. Keeping it
+  // would shut out every message until the clock caught up.
+  if @anchor is some(held) and report.anchor.tick < held.tick <= now { return :outdated }
+
+  @anchor = report.anchor
+  match report.kind {
+    :correction => :correction
+    :heartbeat => :heartbeat
+  }
+}
+
+// Returns what to show at a tick. It takes constant time, and needn't be called at every tick.
+pub fn Tracker.sighting(self, now: Tick) -> Sighting {
+  claim never allocates
+
+  anchor = @anchor else return :unheard
+
+  // Silence is counted from when the message was sent, so a late one can't revive a dead radio.
+  if 0 <= now - anchor.tick <= Int(@terms.heartbeat_seconds) + @terms.grace_seconds {
+    :live(anchor.predict(@route, now).place(@route))
+  } else {
+    :stale(anchor.guess.place(@route), anchor.tick)
+  }
+}
