@@ -20,20 +20,20 @@ internal fn Route.locate(
     step < @steps and @spot_at(step).point.is_within(tolerance, position)
   }
 
-  var best: Step? = none, least_doubt = (Int.max_value(), 0)
-  for stretch in @stretches {
-    if not stretch.may_be_within(tolerance, position) { continue }
+  var best: Step? = none, least_doubt = (Int.max_value(), 0, 0)
+  @boxes.each_near(position, tolerance, index => {
+    stretch = @stretches[index]
     step = stretch.step_at(stretch.project(position))
     point = @spot_at(step).point
-    if not point.is_within(tolerance, position) { continue }
+    if not point.is_within(tolerance, position) { return }
 
     // Facing the right way counts for more than being near, and that for more than being on time.
     surprise = if expected is some(other) { @steps_between(step, other) } else { 0 }
     wrong_way = if stretch.progress(motion) < 0 { 2 * tolerance } else { 0 }
     off_time = min(surprise / (8 * steps_per_second), tolerance / 2)
-    doubt = (wrong_way + point.distance(position) + off_time, surprise)
+    doubt = (wrong_way + point.distance(position) + off_time, surprise, Int(step))
     if doubt < least_doubt { (best, least_doubt) = (some(step), doubt) }
-  }
+  })
 
   best
 }
@@ -42,12 +42,6 @@ internal fn Route.locate(
 fn Route.steps_between(self, a: Step, b: Step) -> Int {
   apart = (a - b).abs()
   if @is_loop { min(apart, @steps - apart) } else { apart }
-}
-
-// A quick test against the box around the stretch, which rules out nearly all of a route.
-fn Stretch.may_be_within(self, tolerance: Meters, position: Point) -> Bool {
-  min(@from.x, @to.x) - tolerance <= position.x <= max(@from.x, @to.x) + tolerance
-    and min(@from.y, @to.y) - tolerance <= position.y <= max(@from.y, @to.y) + tolerance
 }
 
 // Returns the distance along the route of the stretch's nearest point to a position.

@@ -5,6 +5,7 @@
 part matching
 
 import crc
+import ./box_tree { BoxTree }
 import ./point { Meters, Point }
 
 // The timetable counts in steps of 1/16 s, in which a bus covers about a meter or less.
@@ -63,6 +64,7 @@ pub type Route {
   stretches: List<Stretch>,
   // For each second of the trip, the stretch that the bus is on as that second begins.
   stretch_by_second: List<u32>,
+  boxes: BoxTree,
 } where 1 <= steps <= max_steps
 
 // A route that ends at its start is a loop, which a bus drives again and again.
@@ -82,7 +84,8 @@ pub fn Route.new(start: Point, legs: [Leg]) -> Route fails BadRoute {
   }
 
   tag = tag_of(start, legs)
-  Route { start, is_loop: from == start, meters, steps, tag, stretches, stretch_by_second }
+  boxes = BoxTree.new(stretches.map(stretch => (stretch.from, stretch.to)))
+  Route { start, is_loop: from == start, meters, steps, tag, stretches, stretch_by_second, boxes }
 }
 
 fn tag_of(start: Point, legs: [Leg]) -> u8 {
