@@ -7,7 +7,10 @@ import ./point { Meters, Point }
 
 type Bounds { west: i32, east: i32, south: i32, north: i32 }
 
-internal type BoxTree { nodes: List<Bounds> }
+internal type BoxTree { nodes: List<Bounds> } where nodes.size >= 2 and nodes.size % 2 == 0
+
+// Returns the number of segments.
+internal fn BoxTree.size(self) -> Size { @nodes.size / 2 }
 
 internal fn BoxTree.new(segments: [(Point, Point)]) -> BoxTree {
   require not segments.is_empty()
@@ -20,9 +23,11 @@ internal fn BoxTree.new(segments: [(Point, Point)]) -> BoxTree {
 
 // Calls `visit` with the index of each segment whose box, widened by the margin, holds the point.
 internal fn BoxTree.each_near(self, point: Point, margin: Meters, visit: fn(Size)) {
-  first_leaf = @nodes.size / 2
+  first_leaf = @size()
   var node = 1
   loop {
+    invariant 1 <= node < @nodes.size
+
     if @nodes[node].is_near(point, margin) {
       if node < first_leaf {
         node *= 2

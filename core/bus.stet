@@ -1,5 +1,5 @@
 // The bus's side, which decides when the depot has to be told something.
-import ./point { Point }
+import ./point { Point, are_close }
 import ./predictor { Anchor, Guess, Pace, Place, Tick, usual_pace }
 import ./route { Motion, Route }
 import ./terms { Terms }
@@ -18,6 +18,13 @@ pub type Bus {
   // The latest positions, newest first.
   trail: [Fix; trail_size]? = none,
 }
+  claim if @anchor is some(anchor) {
+    anchor.guess.fits(@route) and @last_tick() is some(last) and anchor.tick <= last
+  }
+
+  claim if @trail is some(trail) {
+    every fix in trail { fix.tick <= trail[0].tick }
+  }
 
 // A tick has to come after the one before it.
 pub data OutOfOrder { tick: Tick, previous: Tick }
@@ -31,12 +38,39 @@ pub fn Bus.new(take route: Route, terms: Terms = Terms {}) -> Bus { Bus { route,
 // Takes the bus's position at a tick, and returns the message to send, if one is needed. Ticks may
 // be skipped, but nothing is promised for those.
 pub fn Bus.observe(edit self, now: Tick, position: Point) -> Message? fails OutOfOrder {
+  spec was_good = (old self).guess(now) is some(place)
+    and are_close(place.point, position, (old @terms).tolerance)
+  spec is_due = old @anchor is some(last) and now - last.tick >= (old @terms).heartbeat_seconds
+
+  claim fails == ((old self).last_tick() is some(previous) and now <= previous)
+  claim if fails { identical(self, old self) }
+
+  // The guess is always brought within the tolerance.
+  claim if succeeds {
+    @guess(now) is some(place) and are_close(place.point, position, @terms.tolerance)
+  }
+
+  // While it's good enough, only heartbeats are sent, and only when they're due.
+  claim if succeeds {
+    result?.kind
+      == if not was_good { some(:correction) } else if is_due { some(:heartbeat) } else { none }
+  }
+
+  // The predictor only changes by a message, which says all of its new state.
+  claim if succeeds and result is none { @anchor == old @anchor }
+  claim if succeeds and result is some(message) {
+    @anchor is some(anchor)
+      and anchor.tick == now
+      and identical(message, wire.encode(@route, Report { kind: message.kind, anchor }))
+  }
+
+  claim never panics
   claim never allocates
 
   if @last_tick() is some(previous) and now <= previous { fail OutOfOrder { tick: now, previous } }
 
   report = @report_needed(now, position)
-  @remember(Fix { tick: now, position })
+  @trail = extended(@trail, Fix { tick: now, position })
   needed = try report
   @anchor = needed.anchor
   wire.encode(@route, needed)
@@ -44,6 +78,8 @@ pub fn Bus.observe(edit self, now: Tick, position: Point) -> Message? fails OutO
 
 // Returns where the depot shows the bus if it has the last message, or none for a tick before that.
 pub fn Bus.guess(self, now: Tick) -> Place? {
+  claim never panics
+
   anchor = try @anchor
   if now < anchor.tick { return none }
   anchor.predict(@route, now).place(@route)
@@ -81,11 +117,11 @@ fn Bus.motion(self, now: Tick, position: Point) -> Motion {
 
   // If positions are several ticks apart, a newer one than the oldest is far enough back.
   from = trail.first_where(fix => now - fix.tick >= trail_size) else trail[trail_size - 1]
-  east = i32(position.x - from.position.x)
-  north = i32(position.y - from.position.y)
+  east = position.x - from.position.x
+  north = position.y - from.position.y
   Motion { east, north, seconds: now - from.tick }
 }
 
-fn Bus.remember(edit self, fix: Fix) {
-  @trail = if @trail is some(trail) { [fix, trail[0], trail[1]] } else { [fix; trail_size] }
+fn extended(trail: [Fix; trail_size]?, fix: Fix) -> [Fix; trail_size] {
+  if trail is some(fixes) { [fix, fixes[0], fixes[1]] } else { [fix; trail_size] }
 }

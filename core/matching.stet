@@ -5,7 +5,10 @@
 part of route
 
 // How far a bus has moved in its last few seconds.
-internal data Motion { east: i32, north: i32, seconds: Size }
+internal data Motion { east: Offset, north: Offset, seconds: Size }
+
+// The difference of two coordinates.
+internal type Offset = Int where -(1 << 26) < it < 1 << 26
 
 // Returns a step whose spot is within the tolerance of a position, or none if it's off the route.
 // `expected` is the step that the bus was thought to be at.

@@ -11,7 +11,14 @@ pub data Point { x: Coordinate, y: Coordinate }
 
 // Whether the straight line between two points is no longer than the limit. Nothing is rounded.
 pub fn Point.is_within(self, limit: Meters, other: Point) -> Bool {
+  claim result == are_close(self, other, limit)
+
   @squared_distance(other) <= limit * limit
+}
+
+// What "within tolerance" means in the claims.
+internal spec fn are_close(a: Point, b: Point, tolerance: Int) -> Bool {
+  (a.x - b.x) * (a.x - b.x) + (a.y - b.y) * (a.y - b.y) <= tolerance * tolerance
 }
 
 // Returns the length of the straight line between two points, to the nearest meter.

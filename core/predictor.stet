@@ -55,3 +55,10 @@ internal fn Anchor.predict(self, route: Route, now: Tick) -> Guess {
     :off_route(point) => :off_route(point)
   }
 }
+
+// Anchoring a guess again at a later tick, as a heartbeat does, changes nothing that follows.
+internal proof fn same_from_later_anchor(route: Route, first: Anchor, middle: Tick, now: Tick) {
+  require first.tick <= middle <= now
+  claim Anchor { tick: middle, guess: first.predict(route, middle) }.predict(route, now)
+    == first.predict(route, now)
+}

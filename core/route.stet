@@ -53,6 +53,16 @@ type Stretch {
   north_rate: Int,
   along_rate: Int,
 }
+  claim 1 <= @drive and @departs + @drive <= @ends and 0 <= @along <= @departs << 27
+  claim (@to.x - @from.x).abs() <= @length and (@to.y - @from.y).abs() <= @length
+  claim never_overshoots(@east_rate, @drive, @to.x - @from.x)
+  claim never_overshoots(@north_rate, @drive, @to.y - @from.y)
+  claim never_overshoots(@along_rate, @drive, @length)
+
+// Whether some steps at a rate go in the direction of a distance, and no farther.
+spec fn never_overshoots(rate: Int, steps: Int, meters: Int) -> Bool {
+  min(meters, 0) * (1 << fraction_bits) <= rate * steps <= max(meters, 0) * (1 << fraction_bits)
+}
 
 pub type Route {
   pub readonly start: Point,
@@ -66,14 +76,37 @@ pub type Route {
   stretch_by_second: List<u32>,
   boxes: BoxTree,
 } where 1 <= steps <= max_steps
+  claim @stretches.size >= 1 and are_in_sequence(@stretches, @steps)
+  claim @boxes.size() == @stretches.size
+  claim indexes_seconds(@stretch_by_second, @stretches, @steps)
+
+// Whether each stretch departs as the one before it ends, and the last ends at `steps`.
+spec fn are_in_sequence(stretches: [Stretch], steps: Int) -> Bool {
+  steps == (stretches.last()?.ends else 0)
+    and (every stretch in stretches { stretch.ends <= steps })
+    and every i in 1..stretches.size { stretches[i].departs == stretches[i - 1].ends }
+}
+
+// Whether each second has a stretch that has departed by then.
+spec fn indexes_seconds(by_second: [u32], stretches: [Stretch], steps: Int) -> Bool {
+  by_second.size == steps.ceil_div(steps_per_second) and every second, index in by_second {
+    index < stretches.size and stretches[index].departs <= second * steps_per_second
+  }
+}
 
 // A route that ends at its start is a loop, which a bus drives again and again.
 pub fn Route.new(start: Point, legs: [Leg]) -> Route fails BadRoute {
+  claim never panics
+
   if legs.is_empty() { fail :no_legs }
 
   var stretches = List<Stretch>(), stretch_by_second = List<u32>()
   var from = start, meters = 0, steps = 0
   for index, leg in legs {
+    invariant stretches.size == index and index <= steps <= max_steps and 0 <= meters <= steps << 27
+    invariant are_in_sequence(stretches, steps)
+    invariant indexes_seconds(stretch_by_second, stretches, steps)
+
     stretch = Stretch.new(from, leg, meters, Step.of(steps) else fail :too_long)
     if stretch.ends > max_steps { fail :too_long }
     stretches.push(stretch)
@@ -101,6 +134,8 @@ fn tag_of(start: Point, legs: [Leg]) -> u8 {
 }
 
 fn Stretch.new(from: Point, leg: Leg, along: Int, departs: Step) -> Stretch {
+  require 0 <= along <= departs << 27
+
   length = from.distance(leg.to)
 
   // 1 km/h is 10 m in 36 s. Even a leg of no length takes a step, so that each has its own time.
@@ -123,6 +158,8 @@ fn Stretch.new(from: Point, leg: Leg, along: Int, departs: Step) -> Stretch {
 // stays at its end.
 internal fn Route.advance(self, step: Step, by_steps: Size) -> Step {
   claim result < @steps
+  claim result
+    == if @is_loop { (step + by_steps) % @steps } else { min(step + by_steps, @steps - 1) }
 
   later = step + by_steps
   if later < @steps { later } else if @is_loop { later % @steps } else { @steps - 1 }
@@ -136,13 +173,26 @@ internal fn Route.spot_at(self, step: Step) -> Spot {
 }
 
 fn Route.stretch_at(self, step: Step) -> read Stretch {
+  require step < @steps
+  claim result.departs <= step < result.ends
+  claim never panics
+
   var index = Int(@stretch_by_second[step / steps_per_second])
-  while @stretches[index].ends <= step { index += 1 }
+  while @stretches[index].ends <= step {
+    invariant 0 <= index < @stretches.size and @stretches[index].departs <= step
+    decreases @stretches.size - index
+
+    index += 1
+  }
+
   @stretches[index]
 }
 
 // A step's spot is where the bus is as the step ends, so the last one is at the very end.
 fn Stretch.spot_at(self, step: Step) -> Spot {
+  require @departs <= step
+  claim never panics
+
   driven = step + 1 - @departs
   if driven >= @drive { return Spot { point: @to, along: @along + @length } }
 

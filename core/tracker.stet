@@ -10,6 +10,7 @@ pub type Tracker {
   // What the newest message said.
   internal readonly anchor: Anchor? = none,
 }
+  claim if @anchor is some(anchor) { anchor.guess.fits(@route) }
 
 // What a good message turned out to be. An outdated one was sent before one that has already
 // arrived, and changes nothing.
@@ -25,6 +26,14 @@ pub fn Tracker.new(take route: Route, terms: Terms = Terms {}) -> Tracker {
 
 // Takes a message that arrived at a tick. Messages may be late, repeated or out of order.
 pub fn Tracker.receive(edit self, now: Tick, bytes: [u8]) -> Receipt fails Refused {
+  claim if fails or result is :outdated { identical(self, old self) }
+
+  // Newer news is never replaced by older.
+  claim if old @anchor is some(before) and before.tick <= now {
+    @anchor is some(after) and before.tick <= after.tick <= now
+  }
+
+  claim never panics
   claim never allocates
 
   report = wire.decode(@route, bytes, now)
@@ -42,6 +51,14 @@ pub fn Tracker.receive(edit self, now: Tick, bytes: [u8]) -> Receipt fails Refus
 
 // Returns what to show at a tick. It takes constant time, and needn't be called at every tick.
 pub fn Tracker.sighting(self, now: Tick) -> Sighting {
+  claim (result is :unheard) == (@anchor is none)
+
+  // A bus is stale exactly when its heartbeat is overdue.
+  claim if @anchor is some(last) and last.tick <= now {
+    (result is :stale(_, _)) == (now > last.tick + @terms.heartbeat_seconds + @terms.grace_seconds)
+  }
+
+  claim never panics
   claim never allocates
 
   anchor = @anchor else return :unheard

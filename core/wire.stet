@@ -55,6 +55,15 @@ type BodySize = Int where it == 3 or it == 4 or it == 7
 type Packet { stamp: u16, body: u64, body_size: BodySize }
 
 internal fn encode(route: Route, report: Report) -> Message {
+  claim result.kind == report.kind
+
+  // Decoding undoes encoding, at any tick until the stamp is too old.
+  claim every now: Tick {
+    if report.anchor.guess.fits(route) and 0 <= now - report.anchor.tick <= max_delay {
+      decode(route, result.bytes(), now) == report
+    }
+  }
+
   (fields, body_size) = pack_guess(route.start, report.anchor.guess)
   body = u64(fields * 2 + Int(report.kind is :heartbeat))
   Packet { stamp: u16.wrap(report.anchor.tick), body, body_size }.write(route.tag, report.kind)
@@ -77,6 +86,9 @@ internal fn decode(route: Route, bytes: [u8], now: Tick) -> Report fails Refused
 }
 
 fn pack_guess(start: Point, guess: Guess) -> (Int, BodySize) {
+  claim result.0 >= 0 and fits_in(result.0 * 2 + 1, result.1)
+  claim unpack_guess(start, result.0, result.1) == guess
+
   match guess {
     :on_route(step, pace) => (step * 8 + pace, 3)
     :off_route(point) => {
@@ -116,7 +128,14 @@ inline fn unpack_pair(fields: Size, bits: Int) -> (Int, Int)? {
   (fields % (2 * half) - half, fields / (2 * half) - half)
 }
 
+spec fn fits_in(body: Int, size: BodySize) -> Bool {
+  body < if size == 3 { 1 << 24 } else if size == 4 { 1 << 32 } else { 1 << 56 }
+}
+
 fn Packet.write(self, tag: u8, kind: Kind) -> Message {
+  proved require fits_in(@body, @body_size)
+  claim Packet.read(tag, result.bytes()) == self
+
   var buffer = [u8(0); max_size]
   buffer.store_le16(0, @stamp)
   buffer.store_le64(2, @body)
