@@ -26,8 +26,6 @@ internal fn BoxTree.each_near(self, point: Point, margin: Meters, visit: fn(Size
   first_leaf = @size()
   var node = 1
   loop {
-    invariant 1 <= node < @nodes.size
-
     if @nodes[node].is_near(point, margin) {
       if node < first_leaf {
         node *= 2

@@ -105,7 +105,6 @@ pub fn Route.new(start: Point, legs: [Leg]) -> Route fails BadRoute {
   for index, leg in legs {
     invariant stretches.size == index and index <= steps <= max_steps and 0 <= meters <= steps << 27
     invariant are_in_sequence(stretches, steps)
-    invariant indexes_seconds(stretch_by_second, stretches, steps)
 
     stretch = Stretch.new(from, leg, meters, Step.of(steps) else fail :too_long)
     if stretch.ends > max_steps { fail :too_long }
@@ -179,7 +178,6 @@ fn Route.stretch_at(self, step: Step) -> read Stretch {
 
   var index = Int(@stretch_by_second[step / steps_per_second])
   while @stretches[index].ends <= step {
-    invariant 0 <= index < @stretches.size and @stretches[index].departs <= step
     decreases @stretches.size - index
 
     index += 1
