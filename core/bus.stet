@@ -44,6 +44,7 @@ pub fn Bus.observe(edit self, now: Tick, position: Point) -> Message? fails OutO
 
   claim fails == ((old self).last_tick() is some(previous) and now <= previous)
   claim if fails { identical(self, old self) }
+  claim identical(@route, old @route) and @terms == old @terms
 
   // The guess is always brought within the tolerance.
   claim if succeeds {
