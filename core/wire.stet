@@ -7,7 +7,6 @@
 //                      7: far off it. x and y, each plus 2^25 in 26 bits
 //                    Bits that are left over are 0.
 //   1 byte           a CRC-8 (polynomial 0x07) of the bytes before it, starting from the route's tag
-import arrays
 import ./point { Coordinate, Point }
 import ./predictor { Anchor, Guess, Tick }
 import ./route { Route }
@@ -22,7 +21,7 @@ const far_bits = 26
 // Half of the 2^16 stamps are read as the past, and the others as a clock that's ahead.
 internal const max_delay = (1 << 15) - 1
 
-const crc_table: [u8; 256] = arrays.filled_by(byte => crc_of_byte(u8(byte)))
+const crc_table = crc_of_each_byte()
 
 // A correction replaces the shared guess, and a heartbeat repeats it.
 pub type Kind = correction | heartbeat
@@ -165,11 +164,16 @@ fn Packet.check(self, tag: u8) -> u8 {
   crc
 }
 
-fn crc_of_byte(byte: u8) -> u8 {
-  var crc = byte
-  for _ in 0..8 {
-    crc = if crc >= 0x80 { (crc <<% 1) ^ 0x07 } else { crc << 1 }
+fn crc_of_each_byte() -> [u8; 256] {
+  var crcs = [u8(0); 256]
+  for byte in 0..256 {
+    var crc = u8(byte)
+    for _ in 0..8 {
+      crc = if crc >= 0x80 { (crc <<% 1) ^ 0x07 } else { crc << 1 }
+    }
+
+    crcs[byte] = crc
   }
 
-  crc
+  crcs
 }
