@@ -1,0 +1,204 @@
+// The rule for passes, on generated drives. The tests know where the bus really is, and work out
+// what's expected from that.
+import random
+import surprises { Bus, Leg, Point, Route, Terms }
+
+type Few = Int where 0 <= it <= 40
+type Tolerance = Int where 20 <= it <= 50
+type TownSpeed = u8 where 15 <= it <= 60
+
+// The same road can be drawn with a few long legs or many short ones.
+table Drawing    | leg_meters: Int | repeats: Int {
+  corners_only   | 10_000          | 1
+  coarse         | 45              | 1
+  fine           | 8               | 1
+  repeats_points | 20              | 2
+}
+
+fn at(x: Int, y: Int) -> Point { Point { x, y } }
+
+fn between(from: Point, to: Point, part: Int, whole: Int) -> Point {
+  at(from.x + (to.x - from.x) * part / whole, from.y + (to.y - from.y) * part / whole)
+}
+
+fn Drawing.points(self, corners: [Point]) -> List<Point> {
+  var points: List<Point> = [corners[0]]
+  for index in 1..corners.size {
+    (from, to) = (corners[index - 1], corners[index])
+    parts = max(1, from.distance(to).ceil_div(@leg_meters))
+    for part in 1..=parts { points.grow_by(@repeats, between(from, to, part, parts)) }
+  }
+
+  points
+}
+
+fn route_through(points: [Point], kmh: TownSpeed) -> Route {
+  Route.new(points[0], points[1..].map(to => Leg { to, kmh }))
+}
+
+// Meters to the east in each tick, or meters to the north of a street's eastbound lane.
+type Shift = Int where -12 <= it <= 12
+type LaneGap = Int where 0 <= it <= 8
+type Pass = Int where 0 <= it < 4
+
+data Move { ticks: Few, east: Shift, north: Shift }
+
+// The route goes twice out and back along 2 km of street, so the even passes go east. The bus
+// drives to the middle of one, and then does what it likes, away from the ends.
+test "a bus changes pass exactly when it has gone back by more than the tolerance" (
+  tolerance: Tolerance,
+  lane_gap: LaneGap,
+  drawing: Drawing,
+  kmh: TownSpeed,
+  first_pass: Pass,
+  moves: List<Move>,
+) {
+  lap: List<Point> = [at(0, 0), at(2000, 0), at(2000, lane_gap), at(0, lane_gap)]
+  corners = lap + lap + [at(0, 0)]
+  pass_meters = 2000 + lane_gap
+  var bus = Bus.new(route_through(drawing.points(corners), kmh), Terms { tolerance }), now = 0
+  var x = 0
+  for driven in 0..=first_pass * pass_meters + 1000 by 10 {
+    position = point_at(corners, driven)
+    _ = bus.observe(now, position)
+    (now, x) = (now + 1, position.x)
+  }
+
+  // At the start and after a turn, either lap will do. Once one is shown, it has to be kept.
+  var way = if first_pass % 2 == 0 { 1 } else { -1 }, farthest = x
+  var pass = bus.guess(now - 1)?.along.map(along => along / pass_meters)
+  for move in moves {
+    for _ in 0..move.ticks {
+      x = (x + move.east).clamp(100, 1900)
+      if (farthest - x) * way > tolerance { (way, pass) = (-way, none) }
+      if (x - farthest) * way > 0 { farthest = x }
+
+      now += 1
+      if bus.observe(now, at(x, move.north))?.kind != :correction { continue }
+
+      // At the very edge of the tolerance, a pass may have no step that's near enough.
+      along = bus.guess(now)?.along
+      lane = if way == 1 { 0 } else { lane_gap }
+      expect along is not none or (move.north - lane).abs() == tolerance
+
+      shown = (along else continue) / pass_meters
+      expect (shown % 2 == 0) == (way == 1)
+      expect pass is none or pass == shown
+      pass = shown
+    }
+  }
+}
+
+// Returns where a bus is after it has driven some meters around a loop.
+fn point_at(corners: [Point], meters: Int) -> Point {
+  var left = meters
+  loop {
+    for index in 1..corners.size {
+      length = corners[index - 1].distance(corners[index])
+      if left < length {
+        return between(corners[index - 1], corners[index], left, length)
+      }
+
+      left -= length
+    }
+  }
+}
+
+// Loops that pass some places more than once.
+type Shape = street | lanes | slanted | narrow_fork | winding | figure_eight | same_way_twice
+
+fn Shape.corners(self) -> List<Point> {
+  middle: List<Point> = match self {
+    :street => [at(400, 0)]
+    :lanes => [at(400, 0), at(400, 8), at(0, 8)]
+    :slanted => [at(-310, 270)]
+    :narrow_fork => [at(400, 0), at(0, 100)]
+    :winding => [at(200, 0), at(200, 200), at(350, 300), at(200, 200), at(200, 0)]
+    :figure_eight => [at(300, 0), at(300, 150), at(150, 150), at(150, -150), at(0, -150)]
+    :same_way_twice => [
+      at(300, 0),
+      at(300, 150),
+      at(0, 150),
+      at(0, 0),
+      at(300, 0),
+      at(300, -150),
+      at(0, -150),
+    ]
+  }
+
+  [at(0, 0)] + middle + [at(0, 0)]
+}
+
+fn Shape.turnarounds(self) -> List<Point> {
+  match self {
+    :street => [at(0, 0), at(400, 0)]
+    :lanes => [at(0, 0), at(400, 0), at(400, 8), at(0, 8)]
+    :slanted => [at(0, 0), at(-310, 270)]
+    :narrow_fork => [at(400, 0)]
+    :winding => [at(0, 0), at(350, 300)]
+    :figure_eight | :same_way_twice => []
+  }
+}
+
+type MetersPerTick = Int where 1 <= it <= 20
+
+// In `skip`, the bus waits with no GPS.
+type Act = drive(Few, MetersPerTick) | wait(Few) | skip(Few)
+
+// Returns a point within a radius of the center.
+fn drifted(center: Point, radius: Int, edit rng: random.Rng) -> Point {
+  loop {
+    point = at(center.x + rng.between(-radius, radius), center.y + rng.between(-radius, radius))
+    if point.is_within(radius, center) { return point }
+  }
+}
+
+// The drift is up to 2/5 of the tolerance. With more, two positions of one wait could be on the
+// route and over the tolerance apart along it, round a corner, which the rule takes for a turn.
+test "a bus that drives its route is corrected to where it is, however it waits and drifts" (
+  shape: Shape,
+  drawing: Drawing,
+  kmh: TownSpeed,
+  tolerance: Tolerance,
+  acts: List<Act>,
+  seed: u32,
+) {
+  corners = drawing.points(shape.corners())
+  route = route_through(corners, kmh)
+  var bus = Bus.new(route, Terms { tolerance }), rng = random.new(seed)
+
+  // Any pass will do for a first position, so the bus starts beyond the street that's driven the
+  // same way twice, and finishes its lap before it's judged.
+  var now = 0, driven = 360
+  while driven < route.meters {
+    (now, driven) = (now + 1, driven + 10)
+    _ = bus.observe(now, point_at(corners, driven))
+  }
+
+  for act in acts {
+    (ticks, speed, drift) = match act {
+      :drive(count, meters) => (count, meters, 3)
+      :wait(count) => (count, 0, tolerance * 2 / 5)
+      :skip(count) => {
+        now += count
+        continue
+      }
+    }
+
+    for _ in 0..ticks {
+      (now, driven) = (now + 1, driven + speed)
+      truth = point_at(corners, driven)
+
+      // Near a turnaround either pass will do, and the choice lasts for the rest of a wait. So the
+      // drift stops short of carrying a bus into that zone.
+      room = (shape.turnarounds().map(turn => turn.distance(truth)).min() else 1000) - tolerance - 1
+      message = bus.observe(now, drifted(truth, room.clamp(0, drift), edit rng))
+      if message?.kind != :correction or room < 0 { continue }
+
+      // Drift across the inside of a corner counts along both of its sides.
+      error =
+        ((bus.guess(now)?.along else panic("it's on the route")) - driven).floor_mod(route.meters)
+      expect min(error, route.meters - error) <= 2 * tolerance
+    }
+  }
+}
