@@ -1,7 +1,7 @@
 // The bus's side, which decides when the depot has to be told something.
 import ./point { Point, are_close }
 import ./predictor { Anchor, Guess, Pace, Place, Tick, usual_pace }
-import ./route { Motion, Route }
+import ./route { Motion, Route, Track }
 import ./terms { Terms }
 import ./wire { Kind, Message, Report }
 
@@ -17,7 +17,10 @@ pub type Bus {
   internal readonly anchor: Anchor? = none,
   // The latest positions, newest first.
   trail: [Fix; trail_size]? = none,
+  // The pass that the bus is driving. During a detour, it's the one that it left.
+  track: Track? = none,
 }
+  claim if @track is some(track) { track.fits(@route) }
   claim if @anchor is some(anchor) {
     anchor.guess.fits(@route) and @last_tick() is some(last) and anchor.tick <= last
   }
@@ -70,9 +73,16 @@ pub fn Bus.observe(edit self, now: Tick, position: Point) -> Message? fails OutO
 
   if @last_tick() is some(previous) and now <= previous { fail OutOfOrder { tick: now, previous } }
 
-  report = @report_needed(now, position)
+  followed = @follow(now, position)
+  (kind, guess) = @decide(now, position, followed)
+  if followed is not none {
+    @track = followed
+  } else if guess is :on_route(step, _) {
+    @track = @route.track_from(step, position)
+  }
+
   @trail = extended(@trail, Fix { tick: now, position })
-  needed = try report
+  needed = Report { kind: try kind, anchor: Anchor { tick: now, guess } }
   @anchor = needed.anchor
   wire.encode(@route, needed)
 }
@@ -88,32 +98,47 @@ pub fn Bus.guess(self, now: Tick) -> Place? {
 
 internal fn Bus.last_tick(self) -> Tick? { (try @trail)[0].tick }
 
-fn Bus.report_needed(self, now: Tick, position: Point) -> Report? {
-  anchor = @anchor else return report(:correction, now, @better_guess(now, position, none))
-  guess = anchor.predict(@route, now)
-  if not guess.place(@route).point.is_within(@terms.tolerance, position) {
-    return report(:correction, now, @better_guess(now, position, guess))
-  }
+// Returns the track with a new position added, or none if the bus's pass isn't known.
+fn Bus.follow(self, now: Tick, position: Point) -> Track? {
+  before = try @track
+  after = try @route.follow(before, position, @terms.tolerance)
 
-  if now - anchor.tick >= @terms.heartbeat_seconds { report(:heartbeat, now, guess) } else { none }
+  // A detour that ends somewhere else may have turned the bus around.
+  rejoins = @anchor?.guess is some(:off_route(_))
+    and not position.is_within(@terms.tolerance, before.position())
+  if rejoins and @route.contradicts(after, @motion(now, position)) { none } else { after }
 }
 
-fn report(kind: Kind, tick: Tick, guess: Guess) -> Report {
-  Report { kind, anchor: Anchor { tick, guess } }
+// Returns the kind of message to send, if any, and the guess for this tick once that's sent.
+fn Bus.decide(self, now: Tick, position: Point, track: Track?) -> (Kind?, Guess) {
+  proved require if track is some(known) { known.fits(@route) }
+
+  anchor = @anchor else return (:correction, @better_guess(now, position, none, track))
+  guess = anchor.predict(@route, now)
+  if not guess.place(@route).point.is_within(@terms.tolerance, position) {
+    return (:correction, @better_guess(now, position, guess, track))
+  }
+
+  (if now - anchor.tick >= @terms.heartbeat_seconds { :heartbeat } else { none }, guess)
 }
 
 // Returns a guess that's good enough now, and is likely to stay so.
-fn Bus.better_guess(self, now: Tick, position: Point, failed: Guess?) -> Guess {
+fn Bus.better_guess(self, now: Tick, position: Point, failed: Guess?, track: Track?) -> Guess {
+  proved require if track is some(known) { known.fits(@route) }
+
   motion = @motion(now, position)
   expected = if failed is some(:on_route(step, _)) { some(step) } else { none }
-  found =
-    @route.locate(position, @terms.tolerance, motion, expected) else return :off_route(position)
+  found = @route.locate(position, @terms.tolerance, motion, expected, track)
+    else return :off_route(position)
   :on_route(found, pace_for(@route.percent_of_usual(found, motion) else 100))
 }
 
 fn pace_for(percent: Int) -> Pace { ((percent * usual_pace + 50) / 100).clamp(0, 7) }
 
 fn Bus.motion(self, now: Tick, position: Point) -> Motion {
+  require if @last_tick() is some(last) { last <= now }
+  claim never panics
+
   trail = @trail else return Motion { east: 0, north: 0, seconds: 0 }
 
   // If positions are several ticks apart, a newer one than the oldest is far enough back.

@@ -61,5 +61,5 @@ test "a tick that isn't later than the last is refused, and changes nothing" {
   expect bus.observe(11, on_time(11)) is none
   before = copy bus
   expect bus.observe(each(0, 10, 11), at(5000, 5000)) fails OutOfOrder { previous: 11, .. }
-  expect bus.anchor == before.anchor and bus.trail == before.trail
+  expect bus.anchor == before.anchor and bus.trail == before.trail and bus.track == before.track
 }

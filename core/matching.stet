@@ -1,7 +1,7 @@
 // Turns a position into a distance along the route, and that into a step of the timetable.
 //
-// A route may use a street twice, or cross itself, so several steps can fit one position. A poor
-// choice among them costs another correction, but is still within the tolerance.
+// A route may use a street twice, or cross itself, so several steps can fit one position. Which
+// pass the bus is on is decided in passes.stet, and is only guessed here if that isn't known.
 part of route
 
 // How far a bus has moved in its last few seconds.
@@ -11,14 +11,16 @@ internal data Motion { east: Offset, north: Offset, seconds: Size }
 internal type Offset = Int where -(1 << 26) < it < 1 << 26
 
 // Returns a step whose spot is within the tolerance of a position, or none if it's off the route.
-// `expected` is the step that the bus was thought to be at.
+// `expected` is the step that the bus was thought to be at. With a track, only its pass is tried.
 internal fn Route.locate(
   self,
   position: Point,
   tolerance: Meters,
   motion: Motion,
   expected: Step?,
+  track: Track? = none,
 ) -> Step? {
+  proved require if track is some(known) { known.fits(self) }
   claim if result is some(step) {
     step < @steps and @spot_at(step).point.is_within(tolerance, position)
   }
@@ -26,7 +28,10 @@ internal fn Route.locate(
   var best: Step? = none, least_doubt = (Int.max_value(), 0, 0)
   @boxes.each_near(position, tolerance, index => {
     stretch = @stretches[index]
-    step = stretch.step_at(stretch.project(position))
+    along = stretch.project(position)
+    if track is some(known) and not @is_on_pass(known, stretch, along, tolerance) { return }
+
+    step = stretch.step_at(along)
     point = @spot_at(step).point
     if not point.is_within(tolerance, position) { return }
 

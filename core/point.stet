@@ -26,7 +26,7 @@ pub fn Point.distance(self, other: Point) -> Meters {
   ((4 * @squared_distance(other)).isqrt() + 1) / 2
 }
 
-fn Point.squared_distance(self, other: Point) -> Int {
+internal fn Point.squared_distance(self, other: Point) -> Int {
   east = other.x - @x
   north = other.y - @y
   east * east + north * north

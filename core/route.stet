@@ -2,7 +2,7 @@
 // moment of a trip.
 //
 // The bus and the depot must get the same answers on any machine, so there are only integers here.
-part matching
+part matching, passes
 
 import crc
 import ./box_tree { BoxTree }
@@ -77,6 +77,7 @@ pub type Route {
   boxes: BoxTree,
 } where 1 <= steps <= max_steps
   claim @stretches.size >= 1 and are_in_sequence(@stretches, @steps)
+  claim 0 <= @meters <= @steps << 27
   claim @boxes.size() == @stretches.size
   claim indexes_seconds(@stretch_by_second, @stretches, @steps)
 
@@ -176,6 +177,13 @@ fn Route.stretch_at(self, step: Step) -> read Stretch {
   claim result.departs <= step < result.ends
   claim never panics
 
+  @stretches[@index_at(step)]
+}
+
+fn Route.index_at(self, step: Step) -> Size {
+  require step < @steps
+  claim result < @stretches.size and @stretches[result].departs <= step < @stretches[result].ends
+
   var index = Int(@stretch_by_second[step / steps_per_second])
   while @stretches[index].ends <= step {
     decreases @stretches.size - index
@@ -183,7 +191,7 @@ fn Route.stretch_at(self, step: Step) -> read Stretch {
     index += 1
   }
 
-  @stretches[index]
+  index
 }
 
 // A step's spot is where the bus is as the step ends, so the last one is at the very end.

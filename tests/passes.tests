@@ -1,4 +1,5 @@
 // Which pass the depot shows, where a route goes by a place more than once.
+import random
 import surprises { Bus, Leg, Point, Route, Tracker }
 
 fn at(x: Int, y: Int) -> Point { Point { x, y } }
@@ -83,4 +84,91 @@ test "a real turn at a crawl is followed" {
 
 test "a bus that's switched on during the return trip is followed" {
   expect_about(one_street(), 10, 60, t => 1300 + 10 * t, t => at(700 - 10 * t, 0))
+}
+
+// Returns the distance along the route that's shown after the last of some positions, a tick apart.
+fn along_after(route: Route, positions: [Point]) -> Int? {
+  var bus = Bus.new(route)
+  for now, position in positions { _ = bus.observe(now, position) }
+  bus.guess(positions.size - 1)?.along
+}
+
+fn drive_to(x: Int) -> List<Point> { List.filled_by(x / 10 + 1, t => at(10 * t, 0)) }
+
+// This is long enough for a guess that drives on to need a correction.
+fn wait_at(x: Int, y: Int) -> List<Point> { List.filled(40, at(x, y)) }
+
+test "going back by exactly the tolerance isn't a turn, and a meter more is" {
+  expect along_after(one_street(), drive_to(400) + [at(370, 0)]) == 370
+  expect along_after(one_street(), drive_to(400) + [at(369, 0)]) == 1631
+  expect along_after(one_street(), drive_to(400) + [at(370, 25)]) == 370
+}
+
+test "a guess that rounds the turn doesn't take a waiting bus with it" {
+  expect along_after(one_street(), drive_to(960) + wait_at(969, 0)) == 969
+}
+
+test "a bus that rounds the turn between two positions is on the return trip" {
+  around = [at(990, 0), at(990, 0), at(978, 0)]
+  expect along_after(one_street(), drive_to(980) + around + wait_at(966, 0)) == 1034
+}
+
+test "going back round a corner is a turn, and drifting across its inside isn't" {
+  route = route_through([at(500, 0), at(500, 500), at(500, 0), at(0, 0)])
+  expect along_after(route, drive_to(500) + [at(500, 20)] + wait_at(485, 0)) == 1515
+  expect along_after(route, drive_to(480) + [at(483, 18)] + wait_at(469, 0)) == 469
+}
+
+test "a bus that turned back on a one-way part takes the first pass that goes its way" {
+  route = route_through([at(1000, 0), at(1000, 500), at(500, 500), at(500, 0), at(0, 0)])
+  far = 60 + each(0..4)
+  back = List.filled_by(far - 49, t => at(10 * (far - 1 - t), 0))
+  expect along_after(route, drive_to(10 * far) + back + wait_at(465, 0)) == 2535
+}
+
+test "a bus comes back from a detour to its pass, unless it's clearly going the other way" {
+  out = drive_to(400) + wait_at(400, 100)
+  expect along_after(one_street(), out + wait_at(399, 0)) == 399
+  expect along_after(one_street(), out + wait_at(700, 100) + wait_at(699, 0)) == 699
+  expect along_after(one_street(), out + wait_at(740, 40) + wait_at(700, 0)) == 1300
+}
+
+test "a pass that's too far only by rounding gives plain coordinates, and is kept" {
+  // At this speed, the timetable's steps are 2 m apart.
+  route = Route.new(at(0, 0), [at(1000, 0), at(1000, 8), at(0, 8)].map(to => Leg { to, kmh: 115 }))
+  edge = drive_to(100) + wait_at(101, 30)
+  expect along_after(route, edge) is none
+  expect along_after(route, edge + [at(100, 0)]) == 100
+
+  // The farthest point still counts while the depot has only coordinates.
+  expect along_after(route, edge + [at(128, 20), at(96, 0)]) == 1912
+}
+
+test "a repeated point on the way out doesn't catch a returning bus" {
+  repeated = Leg { to: at(975, 0), kmh: 36 }
+  turn = Leg { to: at(1000, 0), kmh: 36, stop_seconds: 60 }
+  route = Route.new(at(0, 0), [repeated, repeated, turn, Leg { to: at(0, 0), kmh: 36 }])
+  expect along_after(route, drive_to(900) + [at(1000, 0), at(966, 0)]) == 1034
+}
+
+test "a day out and back, with red lights and 3 m of noise, is never 150 m wrong" {
+  route = one_street()
+  var bus = Bus.new(route), rng = random.new(each(1..=3)), driven = 0, speed = 10, waits = 0
+  for now in 0..16 * 3600 {
+    if waits > 0 {
+      waits -= 1
+    } else if rng.chance(0.02) {
+      (waits, speed) = (rng.between(10, 90), rng.between(2, 14))
+    } else {
+      driven = (driven + speed) % 2000
+    }
+
+    _ = bus.observe(now, at(min(driven, 2000 - driven) + noise(edit rng), noise(edit rng)))
+    error = ((bus.guess(now)?.along else panic("it's on the route")) - driven).abs()
+    expect min(error, 2000 - error) <= 150
+  }
+}
+
+fn noise(edit rng: random.Rng) -> Int {
+  (3.0 * rng.normal()).round().to_int() else panic("it's a few meters")
 }

@@ -1,0 +1,202 @@
+// Follows which pass a bus is driving, where its route goes by a place more than once.
+//
+// This goes by every position, and not by the shared guess. Between two corrections, a bus can
+// reach its farthest point or round a turn, and the guess can round a turn that the bus hasn't.
+part of route
+
+// A position, with the index of the stretch that it's matched to and its distance along the route.
+type Mark { position: Point, index: Size, along: Size }
+
+internal type Track {
+  latest: Mark,
+  // The farthest that the bus has got since it last turned.
+  farthest: Mark,
+  // It has turned back where no pass goes its way, so it's driving this one in reverse.
+  is_reversed: Bool,
+}
+
+fn Track.new(mark: Mark, is_reversed: Bool = false) -> Track {
+  Track { latest: mark, farthest: mark, is_reversed }
+}
+
+// Whether the track is on stretches that the route has.
+internal spec fn Track.fits(self, route: Route) -> Bool {
+  @latest.index < route.stretches.size and @farthest.index < route.stretches.size
+}
+
+// Starts to follow a bus on the pass that has a step.
+internal fn Route.track_from(self, step: Step, position: Point) -> Track {
+  require step < @steps
+
+  Track.new(@mark(@index_at(step), position))
+}
+
+// Returns the track after one more position, or none if its pass isn't within the tolerance.
+internal fn Route.follow(self, track: Track, position: Point, tolerance: Meters) -> Track? {
+  proved require track.fits(self)
+  claim if result is some(next) { next.fits(self) }
+
+  farthest = track.farthest
+  latest = try @mark_on_pass(farthest, position, tolerance)
+  ahead = @meters_ahead(farthest.along, latest.along)
+  gone_back = if track.is_reversed { ahead } else { -ahead }
+  has_turned =
+    gone_back > tolerance and gone_back - @corner_drift(farthest, latest, tolerance) > tolerance
+  is_reversed = track.is_reversed != has_turned
+  if (is_reversed or gone_back > tolerance / 2) and @opposite(latest, tolerance) is some(other) {
+    // A bus is seldom seen at the very end of a street. If it got within half the tolerance of
+    // where the route turns around, then half the tolerance back shows that it went round.
+    went_round = 0 <= @meters_ahead(farthest.along, other.along) <= gone_back + tolerance
+    if is_reversed or went_round { return Track.new(other) }
+  }
+
+  if has_turned or gone_back <= 0 {
+    Track.new(latest, is_reversed)
+  } else {
+    Track { ..track, latest }
+  }
+}
+
+// Returns how much of the route between two marks could be due to sideways drift. On the inside of
+// a corner, a position that's 10 m from both sides is matched 10 m before it or 10 m after it.
+fn Route.corner_drift(self, a: Mark, b: Mark, tolerance: Meters) -> Int {
+  if a.position.is_within(tolerance, b.position) {
+    2 * (@meters_aside(a) + @meters_aside(b))
+  } else {
+    0
+  }
+}
+
+fn Route.meters_aside(self, mark: Mark) -> Meters {
+  require mark.index < @stretches.size
+  claim never panics
+
+  stretch = @stretches[mark.index]
+  stretch.spot_at(stretch.step_at(stretch.project(mark.position))).point.distance(mark.position)
+}
+
+// Whether a motion is clearly against the way that a track has the bus going.
+internal fn Route.contradicts(self, track: Track, motion: Motion) -> Bool {
+  proved require track.fits(self)
+
+  progress = @stretches[track.latest.index].progress(motion)
+  against = if track.is_reversed { progress } else { -progress }
+
+  // A bus that comes in from the side is hardly going either way.
+  4 * against > max(motion.east.abs(), motion.north.abs())
+}
+
+internal fn Track.position(self) -> Point { @latest.position }
+
+fn Route.mark(self, index: Size, position: Point) -> Mark {
+  Mark { position, index, along: @stretches[index].project(position) }
+}
+
+// Matches a position to the pass that an earlier mark is on.
+fn Route.mark_on_pass(self, from: Mark, position: Point, tolerance: Meters) -> Mark? {
+  if @stretches[from.index].is_within(tolerance, position) {
+    return @slide(from.index, position, tolerance)
+  }
+
+  // What's much farther by the route than the bus has moved is another pass.
+  mark = try @nearest_along(from, position, tolerance, _ => true)
+  reach = 2 * (from.position.distance(position) + tolerance)
+  if @meters_ahead(from.along, mark.along).abs() <= reach { mark } else { none }
+}
+
+// Matches a mark's position to a pass that goes the other way.
+fn Route.opposite(self, mark: Mark, tolerance: Meters) -> Mark? {
+  @nearest_along(mark, mark.position, tolerance, stretch => stretch.opposes(@stretches[mark.index]))
+}
+
+// Of the wanted stretches within the tolerance of a position, this starts from the one that takes
+// the least driving from a mark.
+fn Route.nearest_along(
+  self,
+  from: Mark,
+  position: Point,
+  tolerance: Meters,
+  is_wanted: fn(Stretch) -> Bool,
+) -> Mark? {
+  claim if result is some(mark) { mark.index < @stretches.size }
+
+  var best: Size? = none, least = Int.max_value()
+  @boxes.each_near(position, tolerance, index => {
+    stretch = @stretches[index]
+    if stretch.length > 0 and is_wanted(stretch) and stretch.is_within(tolerance, position) {
+      meters = @meters_ahead(from.along, stretch.project(position)).abs()
+      if meters < least { (best, least) = (some(index), meters) }
+    }
+  })
+
+  @slide(try best, position, tolerance)
+}
+
+// Goes from a stretch to its pass's nearest point to a position. Stretches are on one pass if the
+// corners between them are within the tolerance.
+fn Route.slide(self, start: Size, position: Point, tolerance: Meters) -> Mark {
+  require start < @stretches.size
+  claim result.index < @stretches.size
+  claim never panics
+
+  var best = start
+  for is_forward in [true, false] {
+    var index = best
+    for _ in 1..@stretches.size {
+      corner = if is_forward { @stretches[index].to } else { @stretches[index].from }
+      if not corner.is_within(tolerance, position) { break }
+      index = @neighbor(index, is_forward) else break
+      next = @stretches[index]
+      if next.length == 0 { continue }
+      if next.squared_distance(position) >= @stretches[best].squared_distance(position) { break }
+      best = index
+    }
+  }
+
+  @mark(best, position)
+}
+
+fn Route.neighbor(self, index: Size, is_forward: Bool) -> Size? {
+  next = if is_forward { index + 1 } else { index - 1 }
+  if 0 <= next < @stretches.size { return next }
+  if @is_loop { next.floor_mod(@stretches.size) } else { none }
+}
+
+// Whether a correction to a distance along a stretch keeps the bus on its pass. It may go to either
+// side of a corner, but not round a turn.
+fn Route.is_on_pass(self, track: Track, stretch: Stretch, along: Int, tolerance: Meters) -> Bool {
+  // A repeated point has no direction to show that it's round a turn, so it has to be nearer.
+  reach = if stretch.length == 0 { tolerance } else { 2 * tolerance }
+  @meters_ahead(track.latest.along, along).abs() <= reach
+    and not stretch.opposes(@stretches[track.latest.index])
+}
+
+// This is negative if `to` is behind `from`. On a loop, it takes the shorter way around.
+fn Route.meters_ahead(self, from: Size, to: Size) -> Int {
+  ahead = to - from
+  if @is_loop and 2 * ahead.abs() > @meters { ahead - ahead.sign() * @meters } else { ahead }
+}
+
+// Whether two stretches' directions are more than 120 degrees apart.
+fn Stretch.opposes(self, other: Stretch) -> Bool {
+  east = (@to.x - @from.x) * (other.to.x - other.from.x)
+  north = (@to.y - @from.y) * (other.to.y - other.from.y)
+  2 * (east + north) < -@length * other.length
+}
+
+fn Stretch.is_within(self, limit: Meters, position: Point) -> Bool {
+  @squared_distance(position) <= limit * limit
+}
+
+// Returns the square of the distance to the stretch's nearest point, rounded down. It's the same
+// for both ways along a street.
+fn Stretch.squared_distance(self, position: Point) -> i128 {
+  (east, north) = (@to.x - @from.x, @to.y - @from.y)
+  (x, y) = (position.x - @from.x, position.y - @from.y)
+  ahead = x * east + y * north
+  whole = east * east + north * north
+  if ahead <= 0 { return @from.squared_distance(position) }
+  if ahead >= whole { return @to.squared_distance(position) }
+  aside = i128(x * north - y * east)
+  aside * aside / whole
+}
