@@ -1,9 +1,7 @@
 # Notes
 
 ## Open questions about the spec
-- **What does "when messages arrive" cover?** It's read as "the depot has the bus's latest message". The radio is taken to be one-way, so after a loss the depot can be wrong, and not know it, until the next message gets through or the bus is shown as stale.
-- **Who says which bus a message is from?** The radio does, as a SIM or a device address would. No bytes are spent on a bus's number, and none on keeping out a forger.
-- **What is a position?** Whole meters on a flat map grid, such as UTM. Turning latitude and longitude into those is left to the caller.
+None.
 
 ## Rules that must always hold
 1. While messages arrive, the depot shows my bus within the tolerance of where it is, at every tick, on its route or off it.
@@ -11,11 +9,19 @@
 3. I don't pay for anything but heartbeats while the guess is good enough, and for those only when they're due.
 4. A bus whose heartbeat is overdue is shown as stale, and a bus whose messages arrive never is.
 5. A late, repeated or damaged message never replaces newer news, makes a dead radio look alive, or crashes the depot.
+6. GPS drift within the tolerance never moves a waiting bus to another pass of its route, apart from the limits in README.md.
+7. A bus that really turns back is followed, however slowly it goes.
 
 ## Other rules
 - A distance that's exactly the tolerance is within it.
 - A heartbeat is due `heartbeat_seconds` after the last message of either kind.
 - A bus is on a detour if, when it needs a correction, no point of its route is within the tolerance. Points are rounded to meters, so the last meter or two can go either way. It's shown on its route again at the first correction that finds one.
+- If only that rounding puts a bus's own pass out of the tolerance, it sends plain coordinates, and doesn't change pass.
+- A pass goes a turned bus's way if it points more than 120° from the one that the bus was on. If there are several, the bus takes the nearest by the route. If there's none, it's followed backward along its own until one comes within the tolerance.
+- A turn counts from when it happens. A bus that turns twice between two corrections is going its first way again.
+- Drift across the inside of a corner looks longer along the route than it is. So while a bus is within the tolerance of its farthest position in a straight line, twice the two positions' distances from the route are taken off how far it has gone back.
+- A bus that gets within half the tolerance of a turnaround, and then comes back by more than half the tolerance, has gone round it.
+- After a detour, a bus takes up the pass that it left, unless it rejoins somewhere else and is clearly moving the other way.
 - On a detour, the guess stays at the last coordinates. One that's over 16 km from the route's start takes 10 bytes.
 - On a route that isn't a loop, the guess waits at the end.
 - A correction also sets a pace, from standing still to 1¾ of the usual speed, so a red light or a slow street doesn't cost a message every few seconds.

@@ -1,7 +1,7 @@
 # surprises
 Tracks buses over a metered radio. A bus and its depot run the same integer predictor, from the route's usual speeds and stop times. The bus sends 6 bytes when that shared guess is too far off, 7 for plain coordinates on a detour, and otherwise only a heartbeat. In the demo's town, a bus's 16-hour day takes about 12 KB, where coordinates every second would take 400 KB.
 
-The package has no radio or clock of its own. You give it ticks, which are whole seconds on a clock that both sides share, and positions, which are whole meters on a flat grid such as UTM.
+The package has no radio or clock of its own. You give it ticks, which are whole seconds on a clock that both sides share, and positions, which are whole meters on a flat grid such as UTM. The radio only has to go one way, and has to say which bus sent each message. After a loss, the depot can be wrong until the next message gets through or the bus is shown as stale.
 
 ## Using it
 Add it to your project with `stet add PATH/TO/THIS/FOLDER town/surprises`.
@@ -59,7 +59,17 @@ Each message carries the predictor's whole state, so any one repairs a loss, and
 
 `stet run demo/main.stet` runs a day on three lines, with rush hours, a detour and a dead radio.
 
-`stet build bench/main.stet -o tmp/bench && tmp/bench` times it. A tick takes about 20 ns on the bus and 10 ns at the depot, and a correction on a route of a million legs about 2 µs.
+`stet build bench/main.stet -o tmp/bench && tmp/bench` times it. A tick takes about 40 ns on the bus and 10 ns at the depot, and a correction on a route of a million legs about 2 µs. A tick can take longer where many legs are within the tolerance of the bus, such as 1 µs if each is a meter long.
+
+## Where a route passes a place more than once
+On a street that's driven both ways, a position fits two passes, each with its own `along`. The rule is:
+- A correction keeps the bus on the pass that it was driving, while that pass is within the tolerance and the bus hasn't gone back along it by more than the tolerance from the farthest point that it reached. That holds even if another pass is nearer.
+- Once it has gone back farther than that, however slowly, the next correction puts it on a pass that goes its way, if one is within the tolerance.
+
+Its limits are:
+- For a bus's first position, and within the tolerance of where the route turns around, either pass may be chosen. The rule then keeps that choice, so a wrong one lasts until the bus has moved by more than the tolerance and needs a correction.
+- The bus only knows its GPS positions. Two that are more than the tolerance apart along the route look like driving, and a turnaround that's made during a gap in them may only be noticed afterward.
+- No message is sent just to change the pass. So between corrections, the guess can round a turn ahead of the bus, for as long as its point is within tolerance.
 
 ## What's proved
 These hold for every route, terms and position. The laws about both sides are in core/proved.stet.
@@ -71,6 +81,7 @@ These hold for every route, terms and position. The laws about both sides are in
 
 ## What's only tested
 - That the timetable follows the speeds and stop times, against a plain version in floats.
+- The rule for passes, against a plain model of it, on generated drives with waits and drift, and on whole days with 3 m of GPS noise.
 - That the bus picks the right leg and pace, and only reports a detour when it's off the route. A poor choice would cost bytes or give a wrong `along`, but the point would still be within tolerance.
 - That a stale bus is shown where its last message put it.
 - The exact bytes of the format, and that a message is refused if one byte is damaged or it's for a route with another tag. About 1 in 256 messages with worse damage passes the check.
