@@ -31,9 +31,8 @@ internal fn Route.locate(
     along = stretch.project(position)
     if track is some(known) and not @is_on_pass(known, stretch, along, tolerance) { return }
 
-    step = stretch.step_at(along)
+    step = @step_near(index, position, tolerance) else return
     point = @spot_at(step).point
-    if not point.is_within(tolerance, position) { return }
 
     // Facing the right way counts for more than being near, and that for more than being on time.
     surprise = if expected is some(other) { @steps_between(step, other) } else { 0 }
@@ -44,6 +43,37 @@ internal fn Route.locate(
   })
 
   best
+}
+
+// Returns a step whose spot is on the stretch at an index, and within the tolerance of a position.
+fn Route.step_near(self, index: Size, position: Point, tolerance: Meters) -> Step? {
+  require index < @stretches.size
+  claim if result is some(step) {
+    step < @steps and @spot_at(step).point.is_within(tolerance, position)
+  }
+
+  claim never panics
+
+  stretch = @stretches[index]
+  nearest = stretch.step_at(stretch.project(position))
+  if @spot_at(nearest).point.is_within(tolerance, position) { return nearest }
+  if not stretch.is_within(tolerance, position) { return none }
+
+  // Only rounding is in the way, and a step to either side may be rounded the other way. The
+  // stretch's very start is the spot of the step before it departs.
+  for way in [-1, 1] {
+    for offset in 1..=stretch.drive {
+      step = nearest + way * offset
+      if not (max(stretch.departs - 1, 0) <= step < stretch.departs + stretch.drive) { break }
+      point = @spot_at(step).point
+      if point.is_within(tolerance, position) { return step }
+
+      // A spot is less than a meter off its stretch, so none beyond this one can be near enough.
+      if point.distance(position) > tolerance + 2 { break }
+    }
+  }
+
+  none
 }
 
 // On a loop, this takes the shorter way around.

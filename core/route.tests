@@ -107,3 +107,27 @@ test "any position can be matched to any leg" (from: Point, to: Point, position:
   route = Route.new(from, [Leg { to, kmh: 65_535 }])
   expect route.locate(position, 1 << 27, standing, none) is not none
 }
+
+type Tolerance = Int where 0 <= it <= 40
+
+test "a leg within the tolerance is matched if any of its steps is" (
+  small: SmallLeg,
+  tolerance: Tolerance,
+  x: i8,
+) {
+  to = at(small.x / 4, small.y / 4)
+  route = Route.new(at(-5, 0), [leg(0, 0, small.stop_seconds), Leg { to, kmh: small.kmh }])
+  stretch = route.stretches[1]
+  for y in -75..=75 {
+    position = at(x / 2, y)
+    if not stretch.is_within(tolerance, position) { continue }
+
+    has_step = any step in stretch.departs - 1..route.steps {
+      route.spot_at(step).point.is_within(tolerance, position)
+    }
+
+    found = route.step_near(1, position, tolerance)
+    expect (found is not none) == has_step
+    if found is some(step) { expect step >= stretch.departs - 1 }
+  }
+}

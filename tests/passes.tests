@@ -144,6 +144,15 @@ test "a pass that's too far only by rounding gives plain coordinates, and is kep
   expect along_after(route, edge + [at(128, 20), at(96, 0)]) == 1912
 }
 
+test "a bus that drifts to the very edge of the tolerance on a slanted street keeps its pass" {
+  route = route_through([at(1000, 300), at(1000, 308), at(0, 8)])
+  for x in 100..200 {
+    // At this slope, 31.3 m to the north of the outbound lane is just under 30 m from it.
+    out = List.filled_by(x / 10 + 1, t => at(10 * t, 3 * t))
+    expect along_after(route, out + wait_at(x, (3 * x + 313) / 10)) is some(along) and along < 1000
+  }
+}
+
 test "a repeated point on the way out doesn't catch a returning bus" {
   repeated = Leg { to: at(975, 0), kmh: 36 }
   turn = Leg { to: at(1000, 0), kmh: 36, stop_seconds: 60 }
