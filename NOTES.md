@@ -1,7 +1,7 @@
 # Notes
 
 ## Open questions about the spec
-None.
+1. Rules 6 and 8 can't both hold when a bus is at the very edge of the tolerance from its own pass, no point of the timetable there is near enough, and another pass is clearly within the tolerance. Rule 8 wins, since you asked that a bus at (0, 30) isn't on a detour from (0, 0), (300, 0), (20, 40), (300, 80). So a bus that drifts that far is shown on the other pass until its next correction. Is that the right way round?
 
 ## Rules that must always hold
 1. While messages arrive, the depot shows my bus within the tolerance of where it is, at every tick, on its route or off it.
@@ -11,12 +11,12 @@ None.
 5. A late, repeated or damaged message never replaces newer news, makes a dead radio look alive, or crashes the depot.
 6. GPS drift within the tolerance never moves a waiting bus to another pass of its route, apart from the limits in README.md.
 7. A bus that really turns back is followed, however slowly it goes.
+8. A correction puts a bus on a detour only if no point of its route is within the tolerance, apart from rounding.
 
 ## Other rules
 - A distance that's exactly the tolerance is within it.
 - A heartbeat is due `heartbeat_seconds` after the last message of either kind.
 - A bus is on a detour if, when it needs a correction, no point of its route is within the tolerance. Points are rounded to meters, so the last meter or two can go either way. It's shown on its route again at the first correction that finds one.
-- If only that rounding puts a bus's own pass out of the tolerance, it sends plain coordinates, and doesn't change pass.
 - A pass goes a turned bus's way if it points more than 120° from the one that the bus was on. If there are several, the bus takes the nearest by the route. If there's none, it's followed backward along its own until one comes within the tolerance.
 - A turn counts from when it happens. A bus that turns twice between two corrections is going its first way again.
 - Drift across the inside of a corner looks longer along the route than it is. So while a bus is within the tolerance of its farthest position in a straight line, twice the two positions' distances from the route are taken off how far it has gone back.

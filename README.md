@@ -69,6 +69,7 @@ On a street that's driven both ways, a position fits two passes, each with its o
 Its limits are:
 - For a bus's first position, and within the tolerance of where the route turns around, either pass may be chosen. The rule then keeps that choice, so a wrong one lasts until the bus has moved by more than the tolerance and needs a correction.
 - The bus only knows its GPS positions. Two that are more than the tolerance apart along the route look like driving, and a turnaround that's made during a gap in them may only be noticed afterward.
+- A message can only name a point of the timetable, and at the very edge of the tolerance the bus's own pass may have none that's near enough. It's then shown on another pass, if one is within the tolerance with a meter to spare, and otherwise at plain coordinates. Either way it remembers its own pass for the next correction.
 - No message is sent just to change the pass. So between corrections, the guess can round a turn ahead of the bus, for as long as its point is within tolerance.
 
 ## What's proved

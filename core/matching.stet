@@ -11,7 +11,7 @@ internal data Motion { east: Offset, north: Offset, seconds: Size }
 internal type Offset = Int where -(1 << 26) < it < 1 << 26
 
 // Returns a step whose spot is within the tolerance of a position, or none if it's off the route.
-// `expected` is the step that the bus was thought to be at. With a track, only its pass is tried.
+// `expected` is the step that the bus was thought to be at. With a track, its pass comes first.
 internal fn Route.locate(
   self,
   position: Point,
@@ -25,11 +25,15 @@ internal fn Route.locate(
     step < @steps and @spot_at(step).point.is_within(tolerance, position)
   }
 
-  var best: Step? = none, least_doubt = (Int.max_value(), 0, 0)
+  var best: Step? = none, least_doubt = (true, Int.max_value(), 0, 0)
   @boxes.each_near(position, tolerance, index => {
     stretch = @stretches[index]
-    along = stretch.project(position)
-    if track is some(known) and not @is_on_pass(known, stretch, along, tolerance) { return }
+    is_other_pass =
+      track is some(known) and not @is_on_pass(known, stretch, stretch.project(position), tolerance)
+
+    // Rounding can leave the bus's own pass with no step that's near enough. Another pass is then
+    // better than a false detour, unless that one is at the edge of the tolerance too.
+    if is_other_pass and not stretch.is_well_within(tolerance, position) { return }
 
     step = @step_near(index, position, tolerance) else return
     point = @spot_at(step).point
@@ -38,7 +42,7 @@ internal fn Route.locate(
     surprise = if expected is some(other) { @steps_between(step, other) } else { 0 }
     wrong_way = if stretch.progress(motion) < 0 { 2 * tolerance } else { 0 }
     off_time = min(surprise / (8 * steps_per_second), tolerance / 2)
-    doubt = (wrong_way + point.distance(position) + off_time, surprise, Int(step))
+    doubt = (is_other_pass, wrong_way + point.distance(position) + off_time, surprise, Int(step))
     if doubt < least_doubt { (best, least_doubt) = (some(step), doubt) }
   })
 

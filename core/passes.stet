@@ -188,6 +188,11 @@ fn Stretch.is_within(self, limit: Meters, position: Point) -> Bool {
   @squared_distance(position) <= limit * limit
 }
 
+// Whether a position is within a limit, with a meter to spare.
+fn Stretch.is_well_within(self, limit: Meters, position: Point) -> Bool {
+  limit >= 1 and @is_within(limit - 1, position)
+}
+
 // Returns the square of the distance to the stretch's nearest point, rounded down. It's the same
 // for both ways along a street.
 fn Stretch.squared_distance(self, position: Point) -> i128 {

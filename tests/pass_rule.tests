@@ -76,13 +76,17 @@ test "a bus changes pass exactly when it has gone back by more than the toleranc
       now += 1
       if bus.observe(now, at(x, move.north))?.kind != :correction { continue }
 
-      // At the very edge of the tolerance, a pass may have no step that's near enough.
-      along = bus.guess(now)?.along
-      lane = if way == 1 { 0 } else { lane_gap }
-      expect along is not none or (move.north - lane).abs() == tolerance
+      shown = bus.guess(now)?.along.map(along => along / pass_meters)
+      goes_its_way = shown is some(number) and (number % 2 == 0) == (way == 1)
+      if not goes_its_way {
+        // At the very edge of the tolerance, a pass whose steps are over a meter apart may have
+        // none that's near enough. The other lane is then shown, if it's nearer.
+        (lane, other_lane) = if way == 1 { (0, lane_gap) } else { (lane_gap, 0) }
+        expect (move.north - lane).abs() == tolerance and kmh > 57
+        expect (shown is not none) == ((move.north - other_lane).abs() < tolerance)
+        continue
+      }
 
-      shown = (along else continue) / pass_meters
-      expect (shown % 2 == 0) == (way == 1)
       expect pass is none or pass == shown
       pass = shown
     }

@@ -133,15 +133,37 @@ test "a bus comes back from a detour to its pass, unless it's clearly going the 
   expect along_after(one_street(), out + wait_at(740, 40) + wait_at(700, 0)) == 1300
 }
 
-test "a pass that's too far only by rounding gives plain coordinates, and is kept" {
-  // At this speed, the timetable's steps are 2 m apart.
-  route = Route.new(at(0, 0), [at(1000, 0), at(1000, 8), at(0, 8)].map(to => Leg { to, kmh: 115 }))
+// A street whose return lane is some meters to the north. At this speed, the timetable's steps are
+// 2 m apart, so the outbound lane has none within 30 m of (101, 30).
+fn fast_street(lane: Int) -> Route {
+  Route.new(at(0, 0), [at(1000, 0), at(1000, lane), at(0, lane)].map(to => Leg { to, kmh: 115 }))
+}
+
+test "a pass that's too far only by rounding is kept, whatever is shown meanwhile" {
+  (lane, shown) = each((8, some(1906)), (-8, none))
+  route = fast_street(lane)
+  edge = drive_to(100) + wait_at(101, 30)
+  expect along_after(route, edge) == shown
+  expect along_after(route, edge + [at(100, -25)]) == 100
+
+  // The farthest point still counts.
+  expect along_after(route, edge + [at(128, 20), at(96, -22)]) == 1912
+}
+
+test "a turn is remembered while rounding shows the bus on the pass that it left" {
+  // The return lane is exactly 30 m away, and has no step at x = 61.
+  turned = drive_to(100) + [at(61, -22)]
+  expect along_after(fast_street(8), turned) == 62
+  expect along_after(fast_street(8), turned + [at(20, 0)]) == 1988
+}
+
+test "rounding doesn't show a bus on another pass that's at the edge of the tolerance too" {
+  // Only the slower return trip has a step at (101, 0).
+  route = Route.new(at(0, 0), [Leg { to: at(1000, 0), kmh: 115 }, Leg { to: at(0, 0), kmh: 36 }])
   edge = drive_to(100) + wait_at(101, 30)
   expect along_after(route, edge) is none
   expect along_after(route, edge + [at(100, 0)]) == 100
-
-  // The farthest point still counts while the depot has only coordinates.
-  expect along_after(route, edge + [at(128, 20), at(96, 0)]) == 1912
+  expect along_after(route, edge + [at(128, 20), at(96, 0)]) == 1904
 }
 
 test "a bus that drifts to the very edge of the tolerance on a slanted street keeps its pass" {
