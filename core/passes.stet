@@ -45,8 +45,10 @@ internal fn Route.follow(self, track: Track, position: Point, tolerance: Meters)
   is_reversed = track.is_reversed != has_turned
   if (is_reversed or gone_back > tolerance / 2) and @opposite(latest, tolerance) is some(other) {
     // A bus is seldom seen at the very end of a street. If it got within half the tolerance of
-    // where the route turns around, then half the tolerance back shows that it went round.
-    went_round = 0 <= @meters_ahead(farthest.along, other.along) <= gone_back + tolerance
+    // where the route turns around, then half the tolerance back shows that it went round. A way
+    // back that leaves at an angle is longer than what the bus has gone back along its own.
+    slant = if @turns_around_within(farthest, tolerance / 2) { tolerance } else { 0 }
+    went_round = 0 <= @meters_ahead(farthest.along, other.along) <= gone_back + tolerance + slant
     if is_reversed or went_round { return Track.new(other) }
   }
 
@@ -55,6 +57,22 @@ internal fn Route.follow(self, track: Track, position: Point, tolerance: Meters)
   } else {
     Track { ..track, latest }
   }
+}
+
+// Whether a stretch that goes against a mark's begins within some meters after it.
+fn Route.turns_around_within(self, mark: Mark, meters: Meters) -> Bool {
+  require mark.index < @stretches.size
+  claim never panics
+
+  var index = mark.index
+  for _ in 1..@stretches.size {
+    index = @neighbor(index, is_forward: true) else break
+    next = @stretches[index]
+    if not (0 <= @meters_ahead(mark.along, next.along) <= meters) { break }
+    if next.opposes(@stretches[mark.index]) { return true }
+  }
+
+  false
 }
 
 // Returns how much of the route between two marks could be due to sideways drift. On the inside of

@@ -1,6 +1,6 @@
 // Which pass the depot shows, where a route goes by a place more than once.
 import random
-import surprises { Bus, Leg, Point, Route, Tracker }
+import surprises { Bus, Leg, Point, Route, Terms, Tracker }
 
 fn at(x: Int, y: Int) -> Point { Point { x, y } }
 
@@ -111,6 +111,24 @@ test "a guess that rounds the turn doesn't take a waiting bus with it" {
 test "a bus that rounds the turn between two positions is on the return trip" {
   around = [at(990, 0), at(990, 0), at(978, 0)]
   expect along_after(one_street(), drive_to(980) + around + wait_at(966, 0)) == 1034
+}
+
+test "a bus has gone round a turnaround if it got within half the tolerance, at any angle" {
+  // The second point is on the way back, and 20 m west of (985, 0).
+  (home, back) = each((at(0, 0), at(965, 0)), (at(0, 200), at(965, 7)), (at(0, 800), at(965, 28)))
+  route = route_through([at(1000, 0), home])
+  returning = 1000 + back.distance(at(1000, 0))
+  expect along_after(route, drive_to(980) + [at(985, 0)] + wait_at(back.x, back.y)) == returning
+  expect along_after(route, drive_to(980) + [at(984, 0)] + wait_at(back.x, back.y)) == 965
+}
+
+test "a fast bus that's seen just before and after the tip of a fork has gone round it" {
+  var bus = Bus.new(route_through([at(400, 0), at(0, 100)]), Terms { tolerance: 20 })
+  for now, position in [at(350, 0), at(370, 0), at(390, 0), at(390, 1)] + wait_at(370, 10) {
+    _ = bus.observe(now, position)
+  }
+
+  expect bus.guess(43)?.along == 432
 }
 
 test "going back round a corner is a turn, and drifting across its inside isn't" {
