@@ -45,7 +45,7 @@ data Move { ticks: Few, east: Shift, north: Shift }
 
 // The route goes twice out and back along 2 km of street, so the even passes go east. The bus
 // drives to the middle of one, and then does what it likes, away from the ends.
-test "a bus changes pass exactly when it has gone back by more than the tolerance" (
+fn expect_rule_on_street(
   tolerance: Tolerance,
   lane_gap: LaneGap,
   drawing: Drawing,
@@ -91,6 +91,28 @@ test "a bus changes pass exactly when it has gone back by more than the toleranc
       pass = shown
     }
   }
+}
+
+test "a bus changes pass exactly when it has gone back by more than the tolerance" (
+  tolerance: Tolerance,
+  lane_gap: LaneGap,
+  drawing: Drawing,
+  kmh: TownSpeed,
+  first_pass: Pass,
+  moves: List<Move>,
+) {
+  expect_rule_on_street(tolerance, lane_gap, drawing, kmh, first_pass, moves)
+}
+
+// The test above seldom gets there.
+test "so does one that's exactly the tolerance from the return lane" (
+  drawing: Drawing,
+  is_fast: Bool,
+  first_pass: Pass,
+  moves: List<Move>,
+) {
+  at_edge = moves.map(move => Move { ..move, north: -12 })
+  expect_rule_on_street(20, 8, drawing, if is_fast { 60 } else { 36 }, first_pass, at_edge)
 }
 
 // Returns where a bus is after it has driven some meters around a loop.
