@@ -5,7 +5,7 @@ import ./point { Point, are_close }
 import ./predictor { Tick }
 import ./route { Route }
 import ./terms { Terms }
-import ./tracker { Tracker }
+import ./tracker { Sighting, Tracker }
 
 // The depot has the bus's route and terms.
 spec fn are_paired(bus: Bus, tracker: Tracker) -> Bool {
@@ -15,6 +15,11 @@ spec fn are_paired(bus: Bus, tracker: Tracker) -> Bool {
 // The two predictors are in the same state.
 spec fn are_in_step(bus: Bus, tracker: Tracker) -> Bool {
   are_paired(bus, tracker) and bus.anchor == tracker.anchor
+}
+
+// The depot has no news from after a tick.
+spec fn has_no_news_after(tracker: Tracker, last: Tick) -> Bool {
+  if tracker.anchor is some(held) { held.tick <= last } else { true }
 }
 
 // A new bus and a new tracker start in step.
@@ -42,7 +47,7 @@ pub fn tick(edit bus: Bus, edit tracker: Tracker, now: Tick, position: Point) {
 // Whatever the depot has missed, one message puts it back in step, even if it's hours late.
 pub fn recover(edit bus: Bus, edit tracker: Tracker, now: Tick, position: Point, arrives: Tick) {
   proved require are_paired(bus, tracker), now <= arrives < now + (1 << 15)
-  proved require if tracker.anchor is some(held) { held.tick <= now }
+  proved require has_no_news_after(tracker, now)
   claim fails == ((old bus).last_tick() is some(previous) and now <= previous)
   claim if bus.anchor != (old bus).anchor { are_in_step(bus, tracker) }
 
@@ -60,4 +65,54 @@ pub fn heartbeat(edit bus: Bus, now: Tick, position: Point, later: Tick) -> Bool
 
   before = bus.guess(later)
   bus.observe(now, position)?.kind != :heartbeat or bus.guess(later) == before
+}
+
+// A radio sends nothing after `died`, and one of its messages from before that arrives, perhaps
+// late or again. It's no news, so this holds after any number of them, in any order.
+pub fn echo(
+  edit bus: Bus,
+  edit tracker: Tracker,
+  sent: Tick,
+  position: Point,
+  died: Tick,
+  arrives: Tick,
+) {
+  proved require are_paired(bus, tracker), has_no_news_after(tracker, died)
+  proved require sent <= died, arrives < sent + (1 << 16)
+  claim fails == ((old bus).last_tick() is some(previous) and sent <= previous)
+  claim are_paired(bus, tracker) and has_no_news_after(tracker, died)
+  claim every now: Tick {
+    if now > died + bus.terms.heartbeat_seconds + bus.terms.grace_seconds {
+      tracker.sighting(now) is not :live(_)
+    }
+  }
+
+  message = bus.observe(sent, position) else return
+  _ = tracker.receive(arrives, message.bytes()) catch _ {}
+}
+
+// A bus's last message arrives. Once the next is overdue, the bus is shown for good at its own
+// guess for the tick when it sent that, which is within the tolerance of where it then was.
+pub fn fall_silent(
+  edit bus: Bus,
+  edit tracker: Tracker,
+  sent: Tick,
+  position: Point,
+  arrives: Tick,
+  now: Tick,
+) -> Sighting? {
+  proved require are_paired(bus, tracker), has_no_news_after(tracker, sent)
+  proved require sent <= arrives < sent + (1 << 15)
+  proved require now > sent + bus.terms.heartbeat_seconds + bus.terms.grace_seconds
+  claim fails == ((old bus).last_tick() is some(previous) and sent <= previous)
+  claim if succeeds and bus.anchor != (old bus).anchor {
+    result is some(:stale(place, heard))
+      and heard == sent
+      and bus.guess(sent) == place
+      and are_close(place.point, position, bus.terms.tolerance)
+  }
+
+  message = try bus.observe(sent, position)
+  _ = tracker.receive(arrives, message.bytes())
+  tracker.sighting(now)
 }

@@ -27,6 +27,13 @@ pub fn Tracker.new(take route: Route, terms: Terms = Terms {}) -> Tracker {
 // Takes a message that arrived at a tick. Messages may be late, repeated or out of order.
 pub fn Tracker.receive(edit self, now: Tick, bytes: [u8]) -> Receipt fails Refused {
   claim if fails or result is :outdated { identical(self, old self) }
+  claim identical(@route, old @route) and @terms == old @terms
+
+  // The depot only ever holds what a message said, with the tick at which that was sent.
+  claim fails == not (wire.decode(old @route, bytes, now) succeeds)
+  claim if succeeds and result is not :outdated {
+    wire.decode(old @route, bytes, now) returns report and @anchor == report.anchor
+  }
 
   // Newer news is never replaced by older.
   claim if old @anchor is some(before) and before.tick <= now {
@@ -56,6 +63,14 @@ pub fn Tracker.sighting(self, now: Tick) -> Sighting {
   // A bus is stale exactly when its heartbeat is overdue.
   claim if @anchor is some(last) and last.tick <= now {
     (result is :stale(_, _)) == (now > last.tick + @terms.heartbeat_seconds + @terms.grace_seconds)
+  }
+
+  // If the clock is set back to before the newest message, that's no sign of life.
+  claim if @anchor is some(last) and now < last.tick { result is :stale(_, _) }
+
+  // A stale bus stays where its newest message put it.
+  claim if result is :stale(place, tick) {
+    @anchor is some(last) and tick == last.tick and place == last.guess.place(@route)
   }
 
   claim never panics

@@ -41,6 +41,15 @@ test "a repeat doesn't make a dead radio look alive" {
   expect tracker.sighting(1100) == :stale(place(100), 1000)
 }
 
+test "nor does a repeat at any tick until its stamp comes round again" {
+  var tracker = Tracker.new(corner())
+  bytes = message(1000, 100)
+  for now in 1071..1000 + (1 << 16) {
+    _ = tracker.receive(now, bytes) catch :ahead_of_clock {}
+    expect tracker.sighting(now) == :stale(place(100), 1000)
+  }
+}
+
 test "noise is refused, and is no sign of life" {
   var tracker = Tracker.new(corner())
   expect tracker.receive(1000, [1, 2, 3, 4, 5, 6]) fails :bad_check
