@@ -7,6 +7,7 @@
 //                      7: far off it. x and y, each plus 2^25 in 26 bits
 //                    Bits that are left over are 0.
 //   1 byte           a CRC-8 (polynomial 0x07) of the bytes before it, starting from the route's tag
+import ./format { least_size, spells }
 import ./point { Coordinate, Point }
 import ./predictor { Anchor, Guess, Tick }
 import ./route { Route }
@@ -28,6 +29,11 @@ pub type Kind = correction | heartbeat
 
 // What a message says.
 internal data Report { kind: Kind, anchor: Anchor }
+
+// Whether the bytes before the check say exactly this.
+spec fn Report.is_spelled_by(self, bytes: [u8], route: Route) -> Bool {
+  spells(bytes, route.start, @anchor.tick, @kind is :heartbeat, @anchor.guess)
+}
 
 // A message for the radio to send. It's held inline, so making one doesn't allocate.
 pub type Message { pub readonly kind: Kind, buffer: [u8; max_size], size: Size }
@@ -55,6 +61,8 @@ type Packet { stamp: u16, body: u64, body_size: BodySize }
 
 internal fn encode(route: Route, report: Report) -> Message {
   claim result.kind == report.kind
+  claim report.is_spelled_by(result.bytes(), route)
+  claim result.bytes().size == least_size(report.anchor.guess, route.start)
 
   // Decoding undoes encoding, at any tick until the stamp is too old.
   claim every now: Tick {
@@ -73,6 +81,8 @@ internal fn decode(route: Route, bytes: [u8], now: Tick) -> Report fails Refused
   claim if succeeds {
     result.anchor.tick <= now and result.anchor.guess.fits(route)
   }
+
+  claim if succeeds { result.is_spelled_by(bytes, route) }
 
   packet = Packet.read(route.tag, bytes)
   guess = unpack_guess(route.start, Int(packet.body / 2), packet.body_size) else fail :bad_body
@@ -143,6 +153,12 @@ fn Packet.write(self, tag: u8, kind: Kind) -> Message {
 }
 
 fn Packet.read(tag: u8, bytes: [u8]) -> Packet fails Refused {
+  claim if succeeds {
+    bytes.size == result.body_size + overhead
+      and result.stamp == little_endian(bytes[..2])
+      and result.body == little_endian(bytes[2..bytes.size - 1])
+  }
+
   body_size = BodySize.of(bytes.size - overhead) else fail :bad_size
 
   // The loads overlap, so that none goes past the end of the message.
