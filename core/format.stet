@@ -39,3 +39,59 @@ internal spec fn least_size(guess: Guess, start: Point) -> Int {
 spec fn is_near(point: Point, start: Point) -> Bool {
   -(1 << 14) <= point.x - start.x < 1 << 14 and -(1 << 14) <= point.y - start.y < 1 << 14
 }
+
+// Whether the bytes are of a message's size, and end with the check of those before it.
+internal spec fn is_checked(bytes: [u8], tag: u8) -> Bool {
+  bytes.size is 6 | 7 | 10 and bytes[bytes.size - 1] == crc8(tag, bytes[..bytes.size - 1])
+}
+
+internal spec fn crc8(start: u8, bytes: [u8]) -> u8 {
+  last = bytes.last() else return start
+  remainder(crc8(start, bytes[..bytes.size - 1]) ^ last)
+}
+
+// Returns what's left of a byte and 8 zero bits, after long division by x^8 + x^2 + x + 1.
+internal fn remainder(byte: u8) -> u8 {
+  var rest = u16(byte) << 8
+  for bit in reverse 0..8 {
+    if (rest >> (8 + bit)) == 1 { rest ^= u16(0x107) << bit }
+  }
+
+  u8.wrap(rest)
+}
+
+proof fn remainders_differ(a: u8, b: u8) {
+  claim if a != b { remainder(a) != remainder(b) } by bits
+}
+
+// The check is different for any other tag.
+internal proof fn crc_shows_start(a: u8, b: u8, bytes: [u8]) {
+  require a != b
+  claim crc8(a, bytes) != crc8(b, bytes)
+
+  if bytes.last() is some(last) {
+    before = bytes[..bytes.size - 1]
+    crc_shows_start(a, b, before)
+    remainders_differ(crc8(a, before) ^ last, crc8(b, before) ^ last)
+  }
+}
+
+// Whether two messages differ at an index, and nowhere else.
+internal spec fn differ_only_at(a: [u8], b: [u8], at: Int) -> Bool {
+  a.size == b.size and 0 <= at < a.size and every i in 0..a.size { (a[i] != b[i]) == (i == at) }
+}
+
+// The check is different after any change to one byte.
+internal proof fn crc_shows_damage(start: u8, a: [u8], b: [u8], at: Int) {
+  require differ_only_at(a, b, at)
+  claim crc8(start, a) != crc8(start, b)
+
+  last = a.size - 1
+  if at < last {
+    crc_shows_damage(start, a[..last], b[..last], at)
+  } else {
+    prove a[..last] == b[..last]
+  }
+
+  remainders_differ(crc8(start, a[..last]) ^ a[last], crc8(start, b[..last]) ^ b[last])
+}

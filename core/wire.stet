@@ -7,7 +7,7 @@
 //                      7: far off it. x and y, each plus 2^25 in 26 bits
 //                    Bits that are left over are 0.
 //   1 byte           a CRC-8 (polynomial 0x07) of the bytes before it, starting from the route's tag
-import ./format { least_size, spells }
+import ./format { crc8, is_checked, least_size, remainder, spells }
 import ./point { Coordinate, Point }
 import ./predictor { Anchor, Guess, Tick }
 import ./route { Route }
@@ -61,7 +61,7 @@ type Packet { stamp: u16, body: u64, body_size: BodySize }
 
 internal fn encode(route: Route, report: Report) -> Message {
   claim result.kind == report.kind
-  claim report.is_spelled_by(result.bytes(), route)
+  claim report.is_spelled_by(result.bytes(), route) and is_checked(result.bytes(), route.tag)
   claim result.bytes().size == least_size(report.anchor.guess, route.start)
 
   // Decoding undoes encoding, at any tick until the stamp is too old.
@@ -82,7 +82,9 @@ internal fn decode(route: Route, bytes: [u8], now: Tick) -> Report fails Refused
     result.anchor.tick <= now and result.anchor.guess.fits(route)
   }
 
-  claim if succeeds { result.is_spelled_by(bytes, route) }
+  claim if succeeds {
+    result.is_spelled_by(bytes, route) and is_checked(bytes, route.tag)
+  }
 
   packet = Packet.read(route.tag, bytes)
   guess = unpack_guess(route.start, Int(packet.body / 2), packet.body_size) else fail :bad_body
@@ -153,6 +155,7 @@ fn Packet.write(self, tag: u8, kind: Kind) -> Message {
 }
 
 fn Packet.read(tag: u8, bytes: [u8]) -> Packet fails Refused {
+  claim succeeds == is_checked(bytes, tag)
   claim if succeeds {
     bytes.size == result.body_size + overhead
       and result.stamp == little_endian(bytes[..2])
@@ -169,14 +172,29 @@ fn Packet.read(tag: u8, bytes: [u8]) -> Packet fails Refused {
   }
 
   packet = Packet { stamp: bytes.load_le16(0), body, body_size }
+  prove packet.bytes() == bytes[..bytes.size - 1] by { cases body_size }
   if bytes[2 + body_size] != packet.check(tag) { fail :bad_check }
   packet
 }
 
+// The bytes that the check covers.
+spec fn Packet.bytes(self) -> [u8] {
+  [u8.wrap(@stamp), u8.wrap(@stamp >> 8)]
+    + range_list(0, @body_size).map(index => u8.wrap(@body >> (8 * index)))
+}
+
 fn Packet.check(self, tag: u8) -> u8 {
+  claim result == crc8(tag, @bytes())
+
+  proof table_has_remainders()
   var crc = crc_table[tag ^ u8.wrap(@stamp)]
   crc = crc_table[crc ^ u8(@stamp >> 8)]
-  for index in 0..@body_size { crc = crc_table[crc ^ u8.wrap(@body >> (8 * index))] }
+  for index in 0..@body_size {
+    invariant crc == crc8(tag, @bytes()[..2 + index])
+
+    crc = crc_table[crc ^ u8.wrap(@body >> (8 * index))]
+  }
+
   crc
 }
 
@@ -192,4 +210,13 @@ fn crc_of_each_byte() -> [u8; 256] {
   }
 
   crcs
+}
+
+// The build compares the table with the format's division, and the proofs rely on its answer.
+const is_table_right: Bool = every byte in 0..256 { crc_table[byte] == remainder(u8(byte)) }
+
+proof fn table_has_remainders() {
+  claim every byte: u8 { crc_table[byte] == remainder(byte) }
+
+  prove is_table_right
 }
