@@ -80,11 +80,13 @@ These hold for every route, terms and position. The laws about both sides are in
 - A bus is stale exactly when the newest message that the depot has is overdue. An older message never replaces a newer one, and a refused one changes nothing. This assumes that the depot's clock isn't set back.
 - A dead radio never looks alive. Once the heartbeat after its last message is overdue, the bus isn't shown as live, whichever of its messages arrive, however often and in whatever order. This covers messages that are up to 18 hours late.
 - A stale bus is shown at its own guess for the tick of the depot's newest message, with that tick, and that's within tolerance of where it then was.
+- Every byte of a message, including its check, is as the format says, in the shortest form that fits. Any bytes that the depot accepts have the right check, and are read as the format says. core/format.stet states the format apart from the code.
+- A message is refused if any one byte is changed, or if it's for a route with another tag.
 - `Route.new`, `observe`, `guess`, `receive` and `sighting` never panic, whatever bytes arrive. `observe`, `receive` and `sighting` never allocate.
 
 ## What's only tested
 - That the timetable follows the speeds and stop times, against a plain version in floats.
 - The rule for passes, against a plain model of it, on generated drives with waits and drift, and on whole days with 3 m of GPS noise.
 - That the bus picks the right leg and pace, and only reports a detour when it's off the route. A poor choice would cost bytes or give a wrong `along`, but the point would still be within tolerance.
-- The exact bytes of the format, and that a message is refused if one byte is damaged or it's for a route with another tag. About 1 in 256 messages with worse damage passes the check.
+- That a route's tag is the hash that the format says. About 1 in 256 messages with worse damage passes the check.
 - Whole journeys over a radio that loses, delays, repeats and reorders messages.

@@ -82,7 +82,7 @@ internal spec fn differ_only_at(a: [u8], b: [u8], at: Int) -> Bool {
 }
 
 // The check is different after any change to one byte.
-internal proof fn crc_shows_damage(start: u8, a: [u8], b: [u8], at: Int) {
+proof fn crc_shows_damage(start: u8, a: [u8], b: [u8], at: Int) {
   require differ_only_at(a, b, at)
   claim crc8(start, a) != crc8(start, b)
 
@@ -94,4 +94,18 @@ internal proof fn crc_shows_damage(start: u8, a: [u8], b: [u8], at: Int) {
   }
 
   remainders_differ(crc8(start, a[..last]) ^ a[last], crc8(start, b[..last]) ^ b[last])
+}
+
+// So a good message fails its check after a change to any one byte, even the check itself.
+internal proof fn check_shows_damage(tag: u8, good: [u8], bytes: [u8], at: Int) {
+  require is_checked(good, tag)
+  claim if differ_only_at(good, bytes, at) { not is_checked(bytes, tag) }
+
+  if not differ_only_at(good, bytes, at) { return }
+  last = good.size - 1
+  if at < last {
+    crc_shows_damage(tag, good[..last], bytes[..last], at)
+  } else {
+    prove good[..last] == bytes[..last]
+  }
 }

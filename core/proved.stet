@@ -1,6 +1,7 @@
 // Laws about a bus and its depot together. Each is a function that makes the real calls, with real
 // bytes between them. This file is only here for its proofs.
 import ./bus { Bus }
+import ./format { differ_only_at }
 import ./point { Point, are_close }
 import ./predictor { Tick }
 import ./route { Route }
@@ -115,4 +116,55 @@ pub fn fall_silent(
   message = try bus.observe(sent, position)
   _ = tracker.receive(arrives, message.bytes())
   tracker.sighting(now)
+}
+
+// Some bytes arrive in place of a bus's message. If they differ from it in one byte, they're
+// refused, whenever they arrive.
+pub fn damage(
+  edit bus: Bus,
+  edit tracker: Tracker,
+  sent: Tick,
+  position: Point,
+  arrives: Tick,
+  bytes: [u8],
+) -> ProofOnly<Bool> {
+  proved require are_paired(bus, tracker)
+  claim if succeeds { result }
+
+  message = bus.observe(sent, position) else return proof_only(true)
+  spec good = message.bytes()
+  prove every at in 0..good.size {
+    if differ_only_at(good, bytes, at) { not format.is_checked(bytes, tracker.route.tag) }
+  } by {
+    format.check_shows_damage(tracker.route.tag, good, bytes, at)
+  }
+
+  is_taken = accepts(edit tracker, arrives, bytes)
+  proof_only(
+    every at in 0..good.size {
+      if differ_only_at(good, bytes, at) { not is_taken }
+    }
+  )
+}
+
+// A depot refuses every message of a route with another tag.
+pub fn mix_up(
+  edit bus: Bus,
+  edit tracker: Tracker,
+  sent: Tick,
+  position: Point,
+  arrives: Tick,
+) -> Bool {
+  proved require bus.route.tag != tracker.route.tag
+  claim if succeeds { result }
+
+  message = bus.observe(sent, position) else return true
+  bytes = message.bytes()
+  proof format.crc_shows_start(bus.route.tag, tracker.route.tag, bytes[..bytes.size - 1])
+  not accepts(edit tracker, arrives, bytes)
+}
+
+fn accepts(edit tracker: Tracker, now: Tick, bytes: [u8]) -> Bool {
+  _ = tracker.receive(now, bytes) catch _ { return false }
+  true
 }
