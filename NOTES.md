@@ -2,6 +2,7 @@
 
 ## Open questions about the spec
 1. Rules 6 and 8 can't both hold when a bus is at the very edge of the tolerance from its own pass, no point of the timetable there is near enough, and another pass is clearly within the tolerance. Rule 8 wins, since you asked that a bus at (0, 30) isn't on a detour from (0, 0), (300, 0), (20, 40), (300, 80). So a bus that drifts that far is shown on the other pass until its next correction. Is that the right way round?
+2. Does your radio ever pad a message with zero bytes? One that's padded to 7 or 10 bytes still passes its check, and can be shown as a detour in the wrong place. Mending that would change the format, so for now the radio has to keep each message's size.
 
 ## Rules that must always hold
 1. While messages arrive, the depot shows my bus within the tolerance of where it is, at every tick, on its route or off it.

@@ -55,7 +55,7 @@ fn main() {
 
 A `Place` has a `point`, and `along`, the meters from the route's start, which is none on a detour. The terms in the example are the defaults. A bus is stale once its newest message is older than `heartbeat_seconds + grace_seconds`.
 
-Each message carries the predictor's whole state, so any one repairs a loss, and it's safe to send one again. Its last byte is a check that starts from `route.tag`, a hash of the route. Two routes share a tag once in 256 times, so see that yours differ if you rely on it to catch a mix-up. Messages aren't signed or encrypted. The format is at the top of core/wire.stet.
+Each message carries the predictor's whole state, so any one repairs a loss, and it's safe to send one again. Its last byte is a check that starts from `route.tag`, a hash of the route. Two routes share a tag once in 256 times, so see that yours differ if you rely on it to catch a mix-up. The radio has to deliver each message at its exact size, since one that's padded with zeros still passes the check, and can be read as a wrong position. Messages aren't signed or encrypted. The format is at the top of core/wire.stet.
 
 `stet run demo/main.stet` runs a day on three lines, with rush hours, a detour and a dead radio.
 

@@ -7,6 +7,9 @@
 //                      7: far off it. x and y, each plus 2^25 in 26 bits
 //                    Bits that are left over are 0.
 //   1 byte           a CRC-8 (polynomial 0x07) of the bytes before it, starting from the route's tag
+//
+// The tag is the low byte of a CRC-32 of the route: its start's x and y in 4 bytes each, and then
+// each leg's x and y in 4 bytes, and its kmh and stop_seconds in 2.
 import ./format { crc8, is_checked, least_size, remainder, spells }
 import ./point { Coordinate, Point }
 import ./predictor { Anchor, Guess, Tick }

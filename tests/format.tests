@@ -1,0 +1,61 @@
+// What the proofs of the format leave out: the route's tag, and damage to more than one byte.
+import crc
+import random
+import surprises { Bus, Leg, Point, Route, Tracker }
+
+fn low_bytes(number: Int, count: Size) -> List<u8> {
+  List.filled_by(count, index => u8.wrap(number >> (8 * index)))
+}
+
+// Any two legs this fast fit in a route, wherever they go.
+type HighSpeed = u16 where it >= 20_000
+
+data AnyLeg { to: Point, kmh: HighSpeed, stop_minutes: u8 }
+
+test "a route's tag is the low byte of the CRC-32 of its start and legs" (
+  start: Point,
+  drawn: [AnyLeg; 2],
+) {
+  legs =
+    drawn.map(leg => Leg { to: leg.to, kmh: leg.kmh, stop_seconds: u16(leg.stop_minutes) * 60 })
+  var bytes = low_bytes(start.x, 4) + low_bytes(start.y, 4)
+  for leg in legs {
+    bytes += low_bytes(leg.to.x, 4) + low_bytes(leg.to.y, 4)
+    bytes += low_bytes(leg.kmh, 2) + low_bytes(leg.stop_seconds, 2)
+  }
+
+  expect Route.new(start, legs).tag == u8.wrap(crc.crc32(0, bytes))
+}
+
+const sent = 100_000
+
+fn street() -> Route {
+  Route.new(Point { x: 0, y: 0 }, [Leg { to: Point { x: 1000, y: 0 }, kmh: 36 }])
+}
+
+// Returns the first message of a bus that's some meters north of the street.
+fn message_from(north: Int) -> List<u8> {
+  var bus = Bus.new(street())
+  message = bus.observe(sent, Point { x: 500, y: north }) else panic("a bus begins with a message")
+  copy message.bytes()
+}
+
+test "a message of any size is accepted at most 1 time in 256 if it's garbled at random" {
+  good = message_from(each(0, 100, 20_000))
+  var tracker = Tracker.new(street()), rng = random.new(1), accepted = 0
+  for _ in 0..25_600 {
+    // The stamp is left alone, so that the clock is no reason to refuse it.
+    _ = tracker.receive(sent, concat([good[..2], rng.bytes(good.size - 2)])) catch _ { continue }
+    accepted += 1
+  }
+
+  // 1 in 256 would be 100, give or take 10.
+  expect accepted <= 130
+}
+
+// README.md warns of this. A CRC's own CRC is 0, and a message has only its size to say its form.
+test "the check doesn't show that a radio has padded a message with zeros" {
+  var tracker = Tracker.new(street())
+  expect tracker.receive(sent, message_from(100) + [0, 0, 0]) == :correction
+  expect tracker.sighting(sent) is :live(place) and place.point.y < -30_000_000
+}
