@@ -79,6 +79,9 @@ pub type Route {
   claim @stretches.size >= 1 and are_in_sequence(@stretches, @steps)
   claim 0 <= @meters <= @steps << 27
   claim @boxes.size() == @stretches.size
+  claim every index, stretch in @stretches {
+    @boxes.is_near(index, stretch.from, 0) and @boxes.is_near(index, stretch.to, 0)
+  }
   claim indexes_seconds(@stretch_by_second, @stretches, @steps)
 
 // Whether each stretch departs as the one before it ends, and the last ends at `steps`.
