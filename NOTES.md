@@ -17,7 +17,7 @@
 ## Other rules
 - A distance that's exactly the tolerance is within it.
 - A heartbeat is due `heartbeat_seconds` after the last message of either kind.
-- A bus is on a detour if, when it needs a correction, no point of its route is within the tolerance. Points are rounded to meters, so the last meter or two can go either way. It's shown on its route again at the first correction that finds one.
+- A bus is on a detour if, when it needs a correction, no point of its route is within the tolerance. Points are rounded to meters, so the last meter or two can go either way. On a very fast leg, so can the distance that takes 1/16 s. It's shown on its route again at the first correction that finds one.
 - A pass goes a turned bus's way if it points more than 120° from the one that the bus was on. If there are several, the bus takes the nearest by the route. If there's none, it's followed backward along its own until one comes within the tolerance.
 - A turn counts from when it happens. A bus that turns twice between two corrections is going its first way again.
 - Drift across the inside of a corner looks longer along the route than it is. So while a bus is within the tolerance of its farthest position in a straight line, twice the two positions' distances from the route are taken off how far it has gone back.

@@ -77,6 +77,7 @@ These hold for every route, terms and position. The laws about both sides are in
 - If each message arrives in the tick that it's sent, then at every tick that the bus observes, the depot shows it as live, exactly at the bus's own guess, and within tolerance.
 - Whatever was lost before, the bus's latest message puts the two predictors in the same state, even if it's 9 hours late.
 - After the first message, a correction is sent exactly when the guess is too far off. Otherwise only a heartbeat is sent, exactly when it's due, and it changes no later guess.
+- A correction never puts a bus on a detour if any point of the timetable is within the tolerance with 2 m to spare, whatever pass it was on. The timetable has a point for each 1/16 s of the trip, so they're about a meter apart at 60 km/h, and more on a faster leg. A bus that's back from a detour keeps its plain coordinates until it needs a correction.
 - A bus is stale exactly when the newest message that the depot has is overdue. An older message never replaces a newer one, and a refused one changes nothing. This assumes that the depot's clock isn't set back.
 - A dead radio never looks alive. Once the heartbeat after its last message is overdue, the bus isn't shown as live, whichever of its messages arrive, however often and in whatever order. This covers messages that are up to 18 hours late.
 - A stale bus is shown at its own guess for the tick of the depot's newest message, with that tick, and that's within tolerance of where it then was.
@@ -87,6 +88,7 @@ These hold for every route, terms and position. The laws about both sides are in
 ## What's only tested
 - That the timetable follows the speeds and stop times, against a plain version in floats.
 - The rule for passes, against a plain model of it, on generated drives with waits and drift, and on whole days with 3 m of GPS noise.
-- That the bus picks the right leg and pace, and only reports a detour when it's off the route. A poor choice would cost bytes or give a wrong `along`, but the point would still be within tolerance.
+- That the 2 m for a detour also holds from the legs' own straight lines, on tangled routes at up to 60 km/h.
+- That the bus picks the right leg and pace. A poor choice would cost bytes or give a wrong `along`, but the point would still be within tolerance.
 - That a route's tag is the hash that the format says. About 1 in 256 messages with worse damage passes the check.
 - Whole journeys over a radio that loses, delays, repeats and reorders messages.

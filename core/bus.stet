@@ -60,6 +60,11 @@ pub fn Bus.observe(edit self, now: Tick, position: Point) -> Message? fails OutO
       == if not was_good { some(:correction) } else if is_due { some(:heartbeat) } else { none }
   }
 
+  // A correction is only a detour if the whole route is too far away, apart from rounding.
+  claim if succeeds and not was_good and @guess(now)?.along is none {
+    every step in 0..@route.steps { not @route.clearly_reaches(step, position, @terms.tolerance) }
+  }
+
   // The predictor only changes by a message, which says all of its new state.
   claim if succeeds and result is none { @anchor == old @anchor }
   claim if succeeds and result is some(message) {

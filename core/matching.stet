@@ -25,17 +25,44 @@ internal fn Route.locate(
     step < @steps and @spot_at(step).point.is_within(tolerance, position)
   }
 
+  claim if result is none {
+    every step in 0..@steps { not @clearly_reaches(step, position, tolerance) }
+  }
+
+  claim never panics
+
+  prove every step in 0..@steps {
+    if @clearly_reaches(step, position, tolerance) {
+      @is_sure_match(@index_at(step), step, position, tolerance)
+    }
+  } by {
+    reaching_step_is_sure_match(self, step, position, tolerance)
+  }
+
   var best: Step? = none, least_doubt = (true, Int.max_value(), 0, 0)
-  @boxes.each_near(position, tolerance, index => {
+  var search = Search.new()
+  while @boxes.next_near(edit search, position, tolerance) is some(index) {
+    invariant search.fits(@boxes)
+    invariant if best is some(found) {
+      found < @steps and @spot_at(found).point.is_within(tolerance, position)
+    }
+
+    invariant if best is none { least_doubt.0 and least_doubt.1 == Int.max_value() }
+    invariant best is not none or every near in 0..@steps {
+      if @clearly_reaches(near, position, tolerance) {
+        search.has_yet_to_reach(@boxes, @index_at(near))
+      }
+    }
+
     stretch = @stretches[index]
     is_other_pass =
       track is some(known) and not @is_on_pass(known, stretch, stretch.project(position), tolerance)
 
     // Rounding can leave the bus's own pass with no step that's near enough. Another pass is then
     // better than a false detour, unless that one is at the edge of the tolerance too.
-    if is_other_pass and not stretch.is_well_within(tolerance, position) { return }
+    if is_other_pass and not stretch.is_well_within(tolerance, position) { continue }
 
-    step = @step_near(index, position, tolerance) else return
+    step = @step_near(index, position, tolerance) else continue
     point = @spot_at(step).point
 
     // Facing the right way counts for more than being near, and that for more than being on time.
@@ -44,7 +71,7 @@ internal fn Route.locate(
     off_time = min(surprise / (8 * steps_per_second), tolerance / 2)
     doubt = (is_other_pass, wrong_way + point.distance(position) + off_time, surprise, Int(step))
     if doubt < least_doubt { (best, least_doubt) = (some(step), doubt) }
-  })
+  }
 
   best
 }
@@ -56,28 +83,44 @@ fn Route.step_near(self, index: Size, position: Point, tolerance: Meters) -> Ste
     step < @steps and @spot_at(step).point.is_within(tolerance, position)
   }
 
+  claim if result is none and @stretches[index].is_within(tolerance, position) {
+    every step in @stretches[index].departs..@stretches[index].ends {
+      not @reaches(step, position, tolerance)
+    }
+  }
+
   claim never panics
 
   stretch = @stretches[index]
   nearest = stretch.step_at(stretch.project(position))
-  if @spot_at(nearest).point.is_within(tolerance, position) { return nearest }
+  if @reaches(nearest, position, tolerance) { return nearest }
   if not stretch.is_within(tolerance, position) { return none }
 
   // Only rounding is in the way, and a step to either side may be rounded the other way. The
   // stretch's very start is the spot of the step before it departs.
-  for way in [-1, 1] {
-    for offset in 1..=stretch.drive {
-      step = nearest + way * offset
-      if not (max(stretch.departs - 1, 0) <= step < stretch.departs + stretch.drive) { break }
-      point = @spot_at(step).point
-      if point.is_within(tolerance, position) { return step }
-
-      // A spot is less than a meter off its stretch, so none beyond this one can be near enough.
-      if point.distance(position) > tolerance + 2 { break }
+  (first, last) = (max(stretch.departs - 1, 0), stretch.departs + stretch.drive - 1)
+  for offset in 1..stretch.drive + 1 {
+    invariant every tried in first..=last {
+      if (tried - nearest).abs() < offset { not @reaches(tried, position, tolerance) }
     }
+
+    (before, after) = (nearest - offset, nearest + offset)
+    if before >= first and @reaches(before, position, tolerance) { return before }
+    if after <= last and @reaches(after, position, tolerance) { return after }
+  }
+
+  // The steps of a wait all have the spot of the drive's last one.
+  prove every waiting in last..stretch.ends { @spot_at(waiting).point == stretch.to } by {
+    stretch_has_its_steps(self, index, waiting)
   }
 
   none
+}
+
+fn Route.reaches(self, step: Step, position: Point, tolerance: Meters) -> Bool {
+  require step < @steps
+
+  @spot_at(step).point.is_within(tolerance, position)
 }
 
 // On a loop, this takes the shorter way around.

@@ -2,11 +2,11 @@
 // moment of a trip.
 //
 // The bus and the depot must get the same answers on any machine, so there are only integers here.
-part matching, passes
+part matching, passes, rounding
 
 import crc
-import ./box_tree { BoxTree }
-import ./point { Meters, Point }
+import ./box_tree { BoxTree, Search }
+import ./point { Meters, Point, are_close }
 
 // The timetable counts in steps of 1/16 s, in which a bus covers about a meter or less.
 internal const steps_per_second = 16
@@ -58,10 +58,17 @@ type Stretch {
   claim never_overshoots(@east_rate, @drive, @to.x - @from.x)
   claim never_overshoots(@north_rate, @drive, @to.y - @from.y)
   claim never_overshoots(@along_rate, @drive, @length)
+  claim nearly_reaches(@east_rate, @drive, @to.x - @from.x)
+  claim nearly_reaches(@north_rate, @drive, @to.y - @from.y)
 
 // Whether some steps at a rate go in the direction of a distance, and no farther.
 spec fn never_overshoots(rate: Int, steps: Int, meters: Int) -> Bool {
   min(meters, 0) * (1 << fraction_bits) <= rate * steps <= max(meters, 0) * (1 << fraction_bits)
+}
+
+// Whether they miss the distance only because the rate was rounded.
+spec fn nearly_reaches(rate: Int, steps: Int, meters: Int) -> Bool {
+  (rate * steps - meters * (1 << fraction_bits)).abs() < steps
 }
 
 pub type Route {
