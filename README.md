@@ -83,7 +83,7 @@ These hold for every route, terms and position. The laws about both sides are in
 - A stale bus is shown at its own guess for the tick of the depot's newest message, with that tick, and that's within tolerance of where it then was.
 - Every byte of a message, including its check, is as the format says, in the shortest form that fits. Any bytes that the depot accepts have the right check, and are read as the format says. core/format.stet states the format apart from the code.
 - A message is refused if any one byte is changed, or if it's for a route with another tag.
-- `Route.new`, `observe`, `guess`, `receive` and `sighting` never panic, whatever bytes arrive. `observe`, `receive` and `sighting` never allocate.
+- `Route.new`, `observe`, `guess`, `receive` and `sighting` never panic, whatever bytes arrive. `observe`, `receive` and `sighting` never allocate, and the last two always finish.
 
 ## What's only tested
 - That the timetable follows the speeds and stop times, against a plain version in floats.

@@ -94,6 +94,7 @@ pub fn Bus.observe(edit self, now: Tick, position: Point) -> Message? fails OutO
 
 // Returns where the depot shows the bus if it has the last message, or none for a tick before that.
 pub fn Bus.guess(self, now: Tick) -> Place? {
+  claim (result is not none) == (@anchor is some(last) and last.tick <= now)
   claim never panics
 
   anchor = try @anchor

@@ -35,6 +35,15 @@ pub fn Tracker.receive(edit self, now: Tick, bytes: [u8]) -> Receipt fails Refus
     wire.decode(old @route, bytes, now) returns report and @anchor == report.anchor
   }
 
+  // The receipt says what the message was, and only one that was overtaken is outdated.
+  claim if succeeds and wire.decode(old @route, bytes, now) returns report {
+    if old @anchor is some(newest) and report.anchor.tick < newest.tick <= now {
+      result is :outdated
+    } else {
+      result == if report.kind is :heartbeat { Receipt.heartbeat } else { Receipt.correction }
+    }
+  }
+
   // Newer news is never replaced by older.
   claim if old @anchor is some(before) and before.tick <= now {
     @anchor is some(after) and before.tick <= after.tick <= now
@@ -42,6 +51,7 @@ pub fn Tracker.receive(edit self, now: Tick, bytes: [u8]) -> Receipt fails Refus
 
   claim never panics
   claim never allocates
+  claim terminates
 
   report = wire.decode(@route, bytes, now)
 
@@ -75,6 +85,7 @@ pub fn Tracker.sighting(self, now: Tick) -> Sighting {
 
   claim never panics
   claim never allocates
+  claim terminates
 
   anchor = @anchor else return :unheard
 

@@ -116,6 +116,9 @@ fn pack_guess(start: Point, guess: Guess) -> (Int, BodySize) {
 }
 
 fn unpack_guess(start: Point, fields: Size, body_size: BodySize) -> Guess? {
+  proved require fits_in(fields * 2, body_size)
+  claim never panics
+
   if body_size == 3 { return :on_route(fields / 8, fields % 8) }
   if body_size == 4 {
     (east, north) = try unpack_pair(fields, near_bits)
