@@ -31,6 +31,24 @@ test "slow traffic costs one correction" {
   expect messages(60, now => at(now * 5, 0)) == [(0, :correction, 6), (6, :correction, 6)]
 }
 
+test "a correction sets the nearest pace, from standing still to 1¾ of the usual speed" {
+  for (speed, pace) in [
+    (0, 0),
+    (2, 1),
+    (5, 2),
+    (7, 3),
+    (11, 4),
+    (12, 5),
+    (15, 6),
+    (17, 7),
+    (25, 7),
+  ] {
+    var bus = Bus.new(corner())
+    for now in 0..40 { _ = bus.observe(now, at(speed * now, 0)) }
+    expect bus.anchor?.guess is some(:on_route(_, chosen)) and chosen == pace
+  }
+}
+
 test "a guess that's exactly at the tolerance is good enough" {
   var bus = Bus.new(corner())
   _ = bus.observe(0, at(500, 500))

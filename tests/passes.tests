@@ -95,6 +95,11 @@ fn along_after(route: Route, positions: [Point]) -> Int? {
 
 fn drive_to(x: Int) -> List<Point> { List.filled_by(x / 10 + 1, t => at(10 * t, 0)) }
 
+// Drives east or west at 10 m a tick, starting a tick after `from`.
+fn drive_on(from: Int, to: Int) -> List<Point> {
+  List.filled_by((to - from).abs() / 10, t => at(from + 10 * (t + 1) * (to - from).sign(), 0))
+}
+
 // This is long enough for a guess that drives on to need a correction.
 fn wait_at(x: Int, y: Int) -> List<Point> { List.filled(40, at(x, y)) }
 
@@ -122,6 +127,21 @@ test "a bus has gone round a turnaround if it got within half the tolerance, at 
   expect along_after(route, drive_to(980) + [at(984, 0)] + wait_at(back.x, back.y)) == 965
 }
 
+test "so has one at the point where a loop starts over" {
+  route = route_through([at(-1000, 200), at(-1000, 0), at(0, 0)])
+  expect along_after(route, drive_on(-500, -20) + [at(-15, 0)] + wait_at(-35, 7)) == 36
+}
+
+test "where a short leg joins two lanes, the turnaround is its middle" {
+  expect along_after(two_lanes(), drive_to(980) + [at(989, 0)] + wait_at(970, 8)) == 1038
+  expect along_after(two_lanes(), drive_to(980) + [at(988, 0)] + wait_at(970, 8)) == 970
+}
+
+test "near a turnaround, half the tolerance back isn't a turn, and a meter more is" {
+  expect along_after(one_street(), drive_to(990) + wait_at(975, 0)) == 975
+  expect along_after(one_street(), drive_to(990) + wait_at(974, 0)) == 1026
+}
+
 test "a fast bus that's seen just before and after the tip of a fork has gone round it" {
   var bus = Bus.new(route_through([at(400, 0), at(0, 100)]), Terms { tolerance: 20 })
   for now, position in [at(350, 0), at(370, 0), at(390, 0), at(390, 1)] + wait_at(370, 10) {
@@ -135,6 +155,11 @@ test "going back round a corner is a turn, and drifting across its inside isn't"
   route = route_through([at(500, 0), at(500, 500), at(500, 0), at(0, 0)])
   expect along_after(route, drive_to(500) + [at(500, 20)] + wait_at(485, 0)) == 1515
   expect along_after(route, drive_to(480) + [at(483, 18)] + wait_at(469, 0)) == 469
+
+  // These are 48 m back by the route, less twice 5 + 3 m, or twice 5 + 4 m.
+  inside = drive_to(500) + [at(495, 22)]
+  expect along_after(route, inside + wait_at(474, 3)) == 1526
+  expect along_after(route, inside + wait_at(474, 4)) == 474
 }
 
 test "a bus that turned back on a one-way part takes the first pass that goes its way" {
@@ -142,6 +167,40 @@ test "a bus that turned back on a one-way part takes the first pass that goes it
   far = 60 + each(0..4)
   back = List.filled_by(far - 49, t => at(10 * (far - 1 - t), 0))
   expect along_after(route, drive_to(10 * far) + back + wait_at(465, 0)) == 2535
+}
+
+test "a bus is followed backward along a one-way part, and forward if it turns again" {
+  // The street is driven both ways from 500 m on.
+  route = route_through([at(1000, 0), at(500, 0), at(500, 500)])
+  turn = 10 * each(25..33)
+  back = drive_to(400) + drive_on(400, turn + 70) + [at(turn, 0)]
+  expect along_after(route, back) == turn
+  expect along_after(route, back + drive_on(turn, 520) + wait_at(520, 0)) == 520
+}
+
+test "a pass goes a turned bus's way if it points more than 120 degrees from its own" {
+  // The last leg crosses the first at (500, 0), at 118 or 122 degrees.
+  (slant, is_taken) = each((270, false), (310, true))
+  route = route_through([at(1000, 0), at(500 + slant, -500), at(500 - slant, 500)])
+  along = along_after(route, drive_to(700) + drive_on(700, 570) + [at(500, 0)])
+  expect along is some(shown) and if is_taken { shown > 2000 } else { shown == 500 }
+}
+
+test "a bus that cuts across to a distant part of its route takes the pass that goes its way" {
+  route = route_through([at(1000, 0), at(1000, 100), at(0, 100), at(1000, 100)])
+  expect along_after(route, drive_to(300) + [at(340, 100)]) == 2440
+  expect along_after(route, drive_to(300) + [at(240, 100)]) == 1860
+}
+
+test "a bus that had turned back is still going back after a detour" {
+  route = route_through([at(1000, 0), at(1000, 500), at(500, 500), at(500, 0), at(0, 0)])
+  detour = drive_to(800) + drive_on(800, 700) + wait_at(700, -100) + wait_at(570, -40)
+  expect along_after(route, detour + [at(535, 0)] + wait_at(510, -20)) == 2500
+}
+
+test "a bus that rejoins where it left keeps its pass, whichever way it comes in" {
+  detour = drive_to(400) + wait_at(400, 100) + wait_at(each(360, 440), 40)
+  expect along_after(one_street(), detour + wait_at(400, 0)) == 400
 }
 
 test "a bus comes back from a detour to its pass, unless it's clearly going the other way" {
