@@ -27,13 +27,7 @@ internal fn BoxTree.new(segments: [(Point, Point)]) -> BoxTree {
 
   leaves = segments.map(((from, to)) => Bounds.of(from).joined(Bounds.of(to)))
   var nodes = List.filled(leaves.size, leaves[0]) + leaves
-  for node in reverse 1..leaves.size {
-    invariant nodes.size == 2 * leaves.size and nodes[leaves.size..] == leaves
-    invariant every child in 2 * node..nodes.size { nodes[child / 2].covers(nodes[child]) }
-
-    nodes[node] = nodes[2 * node].joined(nodes[2 * node + 1])
-  }
-
+  for node in reverse 1..leaves.size { nodes[node] = nodes[2 * node].joined(nodes[2 * node + 1]) }
   BoxTree { nodes }
 }
 
@@ -62,7 +56,6 @@ internal fn BoxTree.next_near(self, edit search: Search, point: Point, margin: M
 
   first_leaf = @size()
   while search.node != 0 {
-    invariant search.fits(self)
     invariant every leaf in first_leaf..@nodes.size {
       if @nodes[leaf].is_near(point, margin) and is_pending(leaf, (old search).node) {
         is_pending(leaf, search.node)
@@ -105,7 +98,6 @@ fn node_after(start: Size) -> Size {
 
   var node = start
   while node % 2 == 1 {
-    invariant 0 <= node <= start
     invariant every leaf: Size {
       if is_after(leaf, start) { is_after(leaf, node) }
     }

@@ -87,11 +87,7 @@ proof fn crc_shows_damage(start: u8, a: [u8], b: [u8], at: Int) {
   claim crc8(start, a) != crc8(start, b)
 
   last = a.size - 1
-  if at < last {
-    crc_shows_damage(start, a[..last], b[..last], at)
-  } else {
-    prove a[..last] == b[..last]
-  }
+  if at < last { crc_shows_damage(start, a[..last], b[..last], at) }
 
   remainders_differ(crc8(start, a[..last]) ^ a[last], crc8(start, b[..last]) ^ b[last])
 }
@@ -103,9 +99,5 @@ internal proof fn check_shows_damage(tag: u8, good: [u8], bytes: [u8], at: Int) 
 
   if not differ_only_at(good, bytes, at) { return }
   last = good.size - 1
-  if at < last {
-    crc_shows_damage(tag, good[..last], bytes[..last], at)
-  } else {
-    prove good[..last] == bytes[..last]
-  }
+  if at < last { crc_shows_damage(tag, good[..last], bytes[..last], at) }
 }

@@ -42,11 +42,6 @@ internal fn Route.locate(
   var best: Step? = none, least_doubt = (true, Int.max_value(), 0, 0)
   var search = Search.new()
   while @boxes.next_near(edit search, position, tolerance) is some(index) {
-    invariant search.fits(@boxes)
-    invariant if best is some(found) {
-      found < @steps and @spot_at(found).point.is_within(tolerance, position)
-    }
-
     invariant if best is none { least_doubt.0 and least_doubt.1 == Int.max_value() }
     invariant best is not none or every near in 0..@steps {
       if @clearly_reaches(near, position, tolerance) {

@@ -59,7 +59,6 @@ proof fn near_spot_is_near_stretch(stretch: Stretch, step: Step, position: Point
   error_x = (spot.x - from.x) * drive - east * driven
   error_y = (spot.y - from.y) * drive - north * driven
   diagonal_is_short(error_x, error_y, drive)
-  scaled(x, y, limit, drive)
   triangle(x * drive, y * drive, limit * drive, error_x, error_y, drive)
   no_point_is_nearer(
     position.x - from.x,
@@ -69,17 +68,6 @@ proof fn near_spot_is_near_stretch(stretch: Stretch, step: Step, position: Point
     driven,
     drive,
     limit + 1,
-  )
-  is_gap_squared(stretch, position)
-}
-
-proof fn is_gap_squared(stretch: Stretch, position: Point) {
-  spec from = stretch.from
-  claim stretch.squared_distance(position) == gap_squared(
-    position.x - from.x,
-    position.y - from.y,
-    stretch.to.x - from.x,
-    stretch.to.y - from.y,
   )
 }
 
@@ -106,7 +94,6 @@ proof fn rate_is_accurate(rate: Int, meters: Int, driven: Int, drive: Int) {
 
   covered = (rate * driven + (1 << 23)) >> 24
   prove ((covered * (1 << 24) - rate * driven) * drive).abs() <= (1 << 23) * drive
-  prove ((rate * drive - meters * (1 << 24)) * driven).abs() <= max_steps * drive
 }
 
 proof fn sides_are_shorter(x: Int, y: Int, length: Int) {
@@ -117,14 +104,6 @@ proof fn sides_are_shorter(x: Int, y: Int, length: Int) {
 proof fn diagonal_is_short(x: Int, y: Int, length: Int) {
   require 16 * x.abs() <= 9 * length, 16 * y.abs() <= 9 * length
   claim is_short(x, y, length)
-
-  prove 256 * x * x <= 81 * length * length
-  prove 256 * y * y <= 81 * length * length
-}
-
-proof fn scaled(x: Int, y: Int, length: Int, factor: Int) {
-  require is_short(x, y, length), factor >= 0
-  claim is_short(x * factor, y * factor, length * factor)
 }
 
 // The triangle inequality.
@@ -154,29 +133,20 @@ proof fn no_point_is_nearer(
 
   (ahead, whole, aside) = (x * east + y * north, east * east + north * north, x * north - y * east)
   (u, v) = (x * parts - east * part, y * parts - north * part)
-  if ahead <= 0 {
-    prove part * (whole * part - 2 * ahead * parts) >= 0
-    unscaled(x * x + y * y, limit * limit, parts)
-  } else if ahead >= whole {
+
+  // The nearest point is the line's end, or one on the way. If it's the start, no step is needed.
+  if ahead >= whole {
     prove 2 * ahead * parts - whole * (parts + part) >= 0
-    prove (parts - part) * (2 * ahead * parts - whole * (parts + part)) >= 0
     unscaled((x - east) * (x - east) + (y - north) * (y - north), limit * limit, parts)
-  } else {
+  } else if ahead > 0 {
     prove (u * east + v * north) * (u * east + v * north) >= 0
-    prove (limit * parts * limit * parts - u * u - v * v) * whole >= 0
     unscaled(aside * aside, limit * limit * whole, parts)
-    divided(aside * aside, limit * limit, whole)
   }
 }
 
 proof fn unscaled(low: Int, high: Int, factor: Int) {
   require factor >= 1, low * factor * factor <= high * factor * factor
   claim low <= high
-}
-
-proof fn divided(low: Int, high: Int, divisor: Int) {
-  require divisor >= 1, 0 <= low <= high * divisor
-  claim low / divisor <= high
 }
 
 // A step that's in a stretch's time belongs to no other.

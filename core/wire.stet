@@ -178,7 +178,7 @@ fn Packet.read(tag: u8, bytes: [u8]) -> Packet fails Refused {
   }
 
   packet = Packet { stamp: bytes.load_le16(0), body, body_size }
-  prove packet.bytes() == bytes[..bytes.size - 1] by { cases body_size }
+  prove packet.bytes() == bytes[..bytes.size - 1]
   if bytes[2 + body_size] != packet.check(tag) { fail :bad_check }
   packet
 }
