@@ -17,7 +17,7 @@
 ## Other rules
 - A distance that's exactly the tolerance is within it.
 - A heartbeat is due `heartbeat_seconds` after the last message of either kind.
-- A bus is on a detour if, when it needs a correction, no point of its route is within the tolerance. Points are rounded to meters, so the last meter or two can go either way. On a very fast leg, so can the distance that takes 1/16 s. It's shown on its route again at the first correction that finds one.
+- Points are rounded to meters, so whether a bus is on a detour can go either way in the last meter or two of the tolerance. On a very fast leg, add the distance that takes 1/16 s. A bus is shown on its route again at the first correction that finds one.
 - A pass goes a turned bus's way if it points more than 120° from the one that the bus was on. If there are several, the bus takes the nearest by the route. If there's none, it's followed backward along its own until one comes within the tolerance.
 - A turn counts from when it happens. A bus that turns twice between two corrections is going its first way again.
 - Drift across the inside of a corner looks longer along the route than it is. So while a bus is within the tolerance of its farthest position in a straight line, twice the two positions' distances from the route are taken off how far it has gone back.
@@ -30,4 +30,5 @@
 - `observe` refuses a tick that isn't later than the one before.
 - A message that's stamped later than the depot's clock is refused, and can be offered again at a later tick. So the depot's clock mustn't run behind the buses'.
 - A stamp has 16 bits. A message that's 9 to 18 hours late is refused, but one that's later still can be taken for a newer one, despite rule 5. The radio has to drop those.
+- The check has 8 bits. About 1 in 256 messages with damage to several bytes passes it, and is believed, despite rule 5.
 - If the depot's clock is set back to before a bus's newest message, the bus is stale until the clock catches up or another message arrives.

@@ -59,7 +59,7 @@ Each message carries the predictor's whole state, so any one repairs a loss, and
 
 `stet run demo/main.stet` runs a day on three lines, with rush hours, a detour and a dead radio.
 
-`stet build bench/main.stet -o tmp/bench && tmp/bench` times it. A tick takes 40 to 60 ns on the bus and about 10 ns at the depot, and a correction on a route of a million legs about 2 µs. A tick can take longer where many legs are within the tolerance of the bus, such as 1 µs if each is a meter long.
+`stet build bench/main.stet -o tmp/bench && tmp/bench` times it. A tick takes 40 to 60 ns on the bus and about 10 ns at the depot, and a correction on a route of a million legs about 2 µs. A tick can take longer where many legs are within the tolerance of the bus, such as 1 µs if each is a meter long. So can a correction at the very edge of the tolerance, which may try a whole leg's points, at about 5 µs for each 30 s of driving.
 
 ## Where a route passes a place more than once
 On a street that's driven both ways, a position fits two passes, each with its own `along`. The rule is:
@@ -85,10 +85,15 @@ These hold for every route, terms and position. The laws about both sides are in
 - A message is refused if any one byte is changed, or if it's for a route with another tag.
 - `Route.new`, `observe`, `guess`, `receive` and `sighting` never panic, whatever bytes arrive. `observe`, `receive` and `sighting` never allocate, and the last two always finish.
 
+The proofs stop here:
+- A message that's over 18 hours late, or has damage to several bytes that passes the check, is believed. It can replace newer news, or make a dead radio look alive for up to `heartbeat_seconds + grace_seconds`.
+- They take the timetable's points as the route, and say nothing of which pass a bus is shown on.
+
 ## What's only tested
 - That the timetable follows the speeds and stop times, against a plain version in floats.
-- The rule for passes, against a plain model of it, on generated drives with waits and drift, and on whole days with 3 m of GPS noise.
+- The rule for passes, against a plain model of it, on generated drives with waits and drift, and on whole days with 3 m of GPS noise. Its finer points in NOTES.md have examples.
 - That the 2 m for a detour also holds from the legs' own straight lines, on tangled routes at up to 60 km/h.
 - That the bus picks the right leg and pace. A poor choice would cost bytes or give a wrong `along`, but the point would still be within tolerance.
-- That a route's tag is the hash that the format says. About 1 in 256 messages with worse damage passes the check.
+- That a route's tag is the hash that the format says.
+- That no more than about 1 in 256 messages that are garbled at random is accepted.
 - Whole journeys over a radio that loses, delays, repeats and reorders messages.
