@@ -1,4 +1,4 @@
-import ./samples { at, corner }
+import ./samples { at, corner, leg }
 
 // Where a bus on the corner route is if it keeps exactly to the usual times.
 fn on_time(tick: Tick) -> Point {
@@ -25,6 +25,16 @@ test "a predictable bus says where it starts, and then sends only heartbeats" {
 test "a red light costs one correction to stop, and one to go" {
   sent = messages(90, now => on_time(if now < 20 { now } else { max(20, now - 40) }))
   expect sent == [(0, :correction, 6), (23, :correction, 6), (64, :correction, 6)]
+}
+
+test "a wait at a point that the route repeats costs one correction" {
+  var bus = Bus.new(Route.new(at(0, 0), [leg(400, 0), leg(400, 0), leg(1000, 0)])), corrections = 0
+  _ = bus.observe(0, at(0, 0))
+  for now in 1..340 {
+    if bus.observe(now, at(min(10 * now, 400), 0))?.kind == :correction { corrections += 1 }
+  }
+
+  expect corrections == 1
 }
 
 test "slow traffic costs one correction" {
