@@ -1,3 +1,4 @@
+import ./route { Leg }
 import ./samples { at, corner, leg }
 
 // Where a bus on the corner route is if it keeps exactly to the usual times.
@@ -56,6 +57,30 @@ test "a correction sets the nearest pace, from standing still to 1¾ of the usua
     var bus = Bus.new(corner())
     for now in 0..40 { _ = bus.observe(now, at(speed * now, 0)) }
     expect bus.anchor?.guess is some(:on_route(_, chosen)) and chosen == pace
+  }
+}
+
+type Copies = Int where 0 <= it <= 3
+
+// Returns a straight street of 4 km, whose usual speed is 20 m a second. There's a post every 5 m,
+// and the pattern says how many legs end at each.
+fn drawn_street(pattern: [Copies; 4]) -> Route {
+  var xs = List<Int>()
+  for post in 0..800 { xs.grow_by(pattern[post % 4], 5 * post) }
+  Route.new(at(0, 0), (xs + [4000]).map(x => Leg { to: at(x, 0), kmh: 72 }))
+}
+
+test "each correction of a steady bus sets its pace, however the street is drawn" (
+  pattern: [Copies; 4],
+  first_post: u8,
+  pace: Pace,
+) {
+  var bus = Bus.new(drawn_street(pattern))
+  for now in 0..60 {
+    message = bus.observe(now, at(5 * (first_post + pace * now), 0))
+    if now > 0 and message?.kind == :correction {
+      expect bus.anchor?.guess is some(:on_route(_, chosen)) and chosen == pace
+    }
   }
 }
 
