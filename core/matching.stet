@@ -148,12 +148,24 @@ fn Stretch.progress(self, motion: Motion) -> Int {
 }
 
 // Returns how fast a motion was, as a percentage of the usual speed at a step. It's none if the
-// bus has only just been seen.
+// bus has only just been seen, or the route goes nowhere.
 internal fn Route.percent_of_usual(self, step: Step, motion: Motion) -> Int? {
   require step < @steps
 
-  stretch = @stretch_at(step)
+  stretch = @stretches[@index_with_length(@index_at(step))]
   usual = stretch.along_rate * steps_per_second
   if motion.seconds == 0 or usual == 0 { return none }
   stretch.progress(motion) * 100 * (1 << fraction_bits) / usual / motion.seconds
+}
+
+// A repeated point has no direction or speed. So the stretch that leads to it stands in for it, or
+// at the route's start, the one that leaves it.
+fn Route.index_with_length(self, start: Size) -> Size {
+  require start < @stretches.size
+  claim result < @stretches.size
+
+  var index = start
+  while index > 0 and @stretches[index].length == 0 { index -= 1 }
+  while index < @stretches.size - 1 and @stretches[index].length == 0 { index += 1 }
+  index
 }
