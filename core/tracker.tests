@@ -64,3 +64,10 @@ test "a depot whose clock is set back shows the bus as stale, until its next mes
   expect tracker.receive(1002, message(1002, 200)) == :correction
   expect tracker.sighting(1002) == :live(place(200))
 }
+
+test "an older message doesn't replace a newer one when the clock is set back a second" {
+  var tracker = Tracker.new(corner())
+  _ = tracker.receive(1010, message(1010, 600))
+  expect tracker.receive(1009, message(1005, 100)) == :outdated
+  expect tracker.sighting(1020) == :live(place(700))
+}
