@@ -26,6 +26,8 @@ pub fn Tracker.new(take route: Route, terms: Terms = Terms {}) -> Tracker {
 
 // Takes a message that arrived at a tick. Messages may be late, repeated or out of order.
 pub fn Tracker.receive(edit self, now: Tick, bytes: [u8]) -> Receipt fails Refused {
+  spec horizon = now + (old @terms).heartbeat_seconds + (old @terms).grace_seconds
+
   claim if fails or result is :outdated { identical(self, old self) }
   claim identical(@route, old @route) and @terms == old @terms
 
@@ -44,9 +46,10 @@ pub fn Tracker.receive(edit self, now: Tick, bytes: [u8]) -> Receipt fails Refus
     }
   }
 
-  // Newer news is never replaced by older.
-  claim if old @anchor is some(before) and before.tick <= now {
-    @anchor is some(after) and before.tick <= after.tick <= now
+  // Newer news is never replaced by older, unless the clock has been set back by more than a bus
+  // may be silent.
+  claim if old @anchor is some(before) and before.tick <= horizon {
+    @anchor is some(after) and before.tick <= after.tick <= max(before.tick, now)
   }
 
   claim never panics
