@@ -78,7 +78,8 @@ These hold for every route, terms and position. The laws about both sides are in
 - Whatever was lost before, the bus's latest message puts the two predictors in the same state, even if it's 9 hours late.
 - After the first message, a correction is sent exactly when the guess is too far off. Otherwise only a heartbeat is sent, exactly when it's due, and it changes no later guess.
 - A correction never puts a bus on a detour if any point of the timetable is within the tolerance with 2 m to spare, whatever pass it was on. The timetable has a point for each 1/16 s of the trip, so they're about a meter apart at 60 km/h, and more on a faster leg. A bus that's back from a detour keeps its plain coordinates until it needs a correction.
-- A bus is stale exactly when the newest message that the depot has is overdue. An older message never replaces a newer one, and a refused one changes nothing. This assumes that the depot's clock isn't set back.
+- A bus is stale exactly when the newest message that the depot has is overdue. If the depot's clock is set back to before that message, the bus is stale too.
+- An older message never replaces a newer one, unless the depot's clock has been set back by more than `heartbeat_seconds + grace_seconds`. A refused message changes nothing.
 - A dead radio never looks alive. Once the heartbeat after its last message is overdue, the bus isn't shown as live, whichever of its messages arrive, however often and in whatever order. This covers messages that are up to 18 hours late.
 - A stale bus is shown at its own guess for the tick of the depot's newest message, with that tick, and that's within tolerance of where it then was.
 - Every byte of a message, including its check, is as the format says, in the shortest form that fits. Any bytes that the depot accepts have the right check, and are read as the format says. core/format.stet states the format apart from the code.

@@ -39,7 +39,7 @@ pub fn Tracker.receive(edit self, now: Tick, bytes: [u8]) -> Receipt fails Refus
 
   // The receipt says what the message was, and only one that was overtaken is outdated.
   claim if succeeds and wire.decode(old @route, bytes, now) returns report {
-    if old @anchor is some(newest) and report.anchor.tick < newest.tick <= now {
+    if old @anchor is some(newest) and report.anchor.tick < newest.tick <= horizon {
       result is :outdated
     } else {
       result == if report.kind is :heartbeat { Receipt.heartbeat } else { Receipt.correction }
@@ -59,8 +59,10 @@ pub fn Tracker.receive(edit self, now: Tick, bytes: [u8]) -> Receipt fails Refus
   report = wire.decode(@route, bytes, now)
 
   // An anchor that's after `now` dates from before the depot's clock was set back. Keeping it
-  // would shut out every message until the clock caught up.
-  if @anchor is some(held) and report.anchor.tick < held.tick <= now { return :outdated }
+  // shuts out every message until the clock catches up, so it's dropped if that would take long.
+  if @anchor is some(held) and report.anchor.tick < held.tick <= now + @longest_silence() {
+    return :outdated
+  }
 
   @anchor = report.anchor
   match report.kind {
@@ -93,9 +95,11 @@ pub fn Tracker.sighting(self, now: Tick) -> Sighting {
   anchor = @anchor else return :unheard
 
   // Silence is counted from when the message was sent, so a late one can't revive a dead radio.
-  if 0 <= now - anchor.tick <= Int(@terms.heartbeat_seconds) + @terms.grace_seconds {
+  if 0 <= now - anchor.tick <= @longest_silence() {
     :live(anchor.predict(@route, now).place(@route))
   } else {
     :stale(anchor.guess.place(@route), anchor.tick)
   }
 }
+
+fn Tracker.longest_silence(self) -> Int { Int(@terms.heartbeat_seconds) + @terms.grace_seconds }

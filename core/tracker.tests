@@ -71,3 +71,10 @@ test "an older message doesn't replace a newer one when the clock is set back a 
   expect tracker.receive(1009, message(1005, 100)) == :outdated
   expect tracker.sighting(1020) == :live(place(700))
 }
+
+test "a clock that's set back shuts messages out for no longer than a bus may be silent" {
+  var tracker = Tracker.new(corner())
+  _ = tracker.receive(1000, message(1000, 600))
+  expect tracker.receive(930, message(930, 100)) == :outdated
+  expect tracker.receive(929, message(929, 100)) == :correction
+}
