@@ -192,6 +192,14 @@ test "a bus that cuts across to a distant part of its route takes the pass that 
   expect along_after(route, drive_to(300) + [at(240, 100)]) == 1860
 }
 
+test "a bus that drives round a bend with no GPS stays on its pass" {
+  out: List<Point> = [at(500, 0), at(500, 100)]
+  var bus = Bus.new(route_through(out + [at(0, 100)] + out.reversed() + [at(0, 0)]))
+  for now, position in drive_to(200) { _ = bus.observe(now, position) }
+  _ = bus.observe(90, at(300, 100))
+  expect bus.guess(90)?.along == 800
+}
+
 test "a bus that had turned back is still going back after a detour" {
   route = route_through([at(1000, 0), at(1000, 500), at(500, 500), at(500, 0), at(0, 0)])
   detour = drive_to(800) + drive_on(800, 700) + wait_at(700, -100) + wait_at(570, -40)
