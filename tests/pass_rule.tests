@@ -228,3 +228,36 @@ test "a bus that drives its route is corrected to where it is, however it waits 
     }
   }
 }
+
+// Returns the corners of a street of 4 km that winds up a hill.
+fn hairpins() -> List<Point> {
+  List.filled_by(20, index => at(if index % 4 is 1 | 2 { 300 } else { 0 }, index / 2 * 120))
+}
+
+test "a bus that only drives on keeps its pass, whatever gaps its positions have" (
+  drawing: Drawing,
+  kmh: TownSpeed,
+  tolerance: Tolerance,
+  is_returning: Bool,
+  gaps: List<(Few, MetersPerTick)>,
+) {
+  corners = hairpins() + hairpins().reversed()[1..]
+  route = route_through(drawing.points(corners), kmh)
+  (start, end) = if is_returning { (route.meters / 2, route.meters) } else { (0, route.meters / 2) }
+  var bus = Bus.new(route, Terms { tolerance }), now = 0, driven = start
+
+  // Either pass will do for a first position, so the bus gets under way before it's judged.
+  while driven < start + 200 {
+    (now, driven) = (now + 1, driven + 10)
+    _ = bus.observe(now, point_at(corners, driven))
+  }
+
+  for (skipped, speed) in gaps {
+    (now, driven) = (now + skipped + 1, driven + (skipped + 1) * speed)
+    if driven >= end - tolerance { break }
+    if bus.observe(now, point_at(corners, driven))?.kind != :correction { continue }
+
+    // A correction may go to the other side of a corner.
+    expect bus.guess(now)?.along is some(along) and (along - driven).abs() <= 2 * tolerance
+  }
+}
