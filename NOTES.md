@@ -22,6 +22,7 @@
 - A turn counts from when it happens. A bus that turns twice between two corrections is going its first way again.
 - Drift across the inside of a corner looks longer along the route than it is. So while a bus is within the tolerance of its farthest position in a straight line, twice the two positions' distances from the route are taken off how far it has gone back.
 - A bus that gets within half the tolerance of a turnaround, and then comes back by more than half the tolerance, has gone round it. Where a short leg joins two lanes, the turnaround is its middle.
+- After a gap in its positions, a bus keeps its pass if it could have driven on that far, at 30 m for each tick that it missed.
 - After a detour, a bus takes up the pass that it left, unless it rejoins somewhere else and is clearly moving the other way.
 - On a detour, the guess stays at the last coordinates. One that's over 16 km from the route's start takes 10 bytes.
 - On a route that isn't a loop, the guess waits at the end.

@@ -4,6 +4,9 @@
 // reach its farthest point or round a turn, and the guess can round a turn that the bus hasn't.
 part of route
 
+// The farthest that a bus is thought to drive in a tick that has no position. It's 108 km/h.
+const meters_per_skipped_tick = 30
+
 // A position, with the index of the stretch that it's matched to and its distance along the route.
 type Mark { position: Point, index: Size, along: Size }
 
@@ -32,14 +35,19 @@ internal fn Route.track_from(self, step: Step, position: Point) -> Track {
 }
 
 // Returns the track after one more position, or none if its pass isn't within the tolerance.
-internal fn Route.follow(self, track: Track, position: Point, tolerance: Meters) -> Track? {
+internal fn Route.follow(
+  self,
+  track: Track,
+  position: Point,
+  tolerance: Meters,
+  skipped_ticks: Size,
+) -> Track? {
   proved require track.fits(self)
   claim if result is some(next) { next.fits(self) }
 
   farthest = track.farthest
-  latest = try @mark_on_pass(farthest, position, tolerance)
-  ahead = @meters_ahead(farthest.along, latest.along)
-  gone_back = if track.is_reversed { ahead } else { -ahead }
+  latest = try @mark_on_pass(track, position, tolerance, skipped_ticks)
+  gone_back = -@meters_gained(track, latest)
   has_turned =
     gone_back > tolerance and gone_back - @corner_drift(farthest, latest, tolerance) > tolerance
   is_reversed = track.is_reversed != has_turned
@@ -110,16 +118,31 @@ fn Route.mark(self, index: Size, position: Point) -> Mark {
   Mark { position, index, along: @stretches[index].project(position) }
 }
 
-// Matches a position to the pass that an earlier mark is on.
-fn Route.mark_on_pass(self, from: Mark, position: Point, tolerance: Meters) -> Mark? {
+// Returns how far a mark is beyond a track's farthest, in the way that the bus is going.
+fn Route.meters_gained(self, track: Track, mark: Mark) -> Int {
+  ahead = @meters_ahead(track.farthest.along, mark.along)
+  if track.is_reversed { -ahead } else { ahead }
+}
+
+// Matches a position to the pass that a track is on.
+fn Route.mark_on_pass(
+  self,
+  track: Track,
+  position: Point,
+  tolerance: Meters,
+  skipped_ticks: Size,
+) -> Mark? {
+  from = track.farthest
   if @stretches[from.index].is_within(tolerance, position) {
     return @slide(from.index, position, tolerance)
   }
 
-  // What's much farther by the route than the bus has moved is another pass.
+  // What's much farther by the route than the bus has moved is another pass, unless it had time to
+  // drive on round a bend unseen.
   mark = try @nearest_along(from, position, tolerance, _ => true)
   reach = 2 * (from.position.distance(position) + tolerance)
-  if @meters_ahead(from.along, mark.along).abs() <= reach { mark } else { none }
+  unseen = skipped_ticks * meters_per_skipped_tick
+  if -reach <= @meters_gained(track, mark) <= reach + unseen { mark } else { none }
 }
 
 // Matches a mark's position to a pass that goes the other way.
