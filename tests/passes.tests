@@ -162,6 +162,12 @@ test "going back round a corner is a turn, and drifting across its inside isn't"
   expect along_after(route, inside + wait_at(474, 4)) == 474
 }
 
+test "a turn just after the street steps aside is followed" {
+  out: List<Point> = [at(400, 0), at(400, 4)]
+  route = route_through(out + [at(1000, 4)] + out.reversed() + [at(0, 0)])
+  expect along_after(route, drive_to(420) + [at(428, 0)] + wait_at(380, 0)) == 1628
+}
+
 test "a bus that turned back on a one-way part takes the first pass that goes its way" {
   route = route_through([at(1000, 0), at(1000, 500), at(500, 500), at(500, 0), at(0, 0)])
   far = 60 + each(0..4)
