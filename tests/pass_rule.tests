@@ -261,3 +261,27 @@ test "a bus that only drives on keeps its pass, whatever gaps its positions have
     expect bus.guess(now)?.along is some(along) and (along - driven).abs() <= 2 * tolerance
   }
 }
+
+type Sidestep = Int where -16 <= it <= 16
+type Drift = Int where -3 <= it <= 3
+
+// The bus keeps near the line that it came along, and gets far enough to be clearly past the step.
+test "a turn counts from the farthest point, wherever the street steps aside" (
+  drawing: Drawing,
+  kmh: TownSpeed,
+  sidestep: Sidestep,
+  north: Drift,
+  beyond: Few,
+  does_turn: Bool,
+) {
+  out: List<Point> = [at(0, 0), at(400, 0), at(400, sidestep), at(1000, sidestep)]
+  var bus = Bus.new(route_through(drawing.points(out + out.reversed()[1..]), kmh))
+  farthest = 420 + beyond
+  back = if does_turn { bus.terms.tolerance + 1 } else { bus.terms.tolerance - sidestep.abs() }
+  for now in 0..50 { _ = bus.observe(now, at(min(10 * now, farthest), north)) }
+
+  // A moment far from the route makes sure that the last position needs a correction.
+  waiting = at(farthest - back, if farthest - back > 400 { sidestep } else { 0 })
+  for tick, position in [waiting, at(400, 500), waiting] { _ = bus.observe(50 + tick, position) }
+  expect bus.guess(52)?.along is some(along) and (along > bus.route.meters / 2) == does_turn
+}
