@@ -59,7 +59,7 @@ Each message carries the predictor's whole state, so any one repairs a loss, and
 
 `stet run demo/main.stet` runs a day on three lines, with rush hours, a detour and a dead radio.
 
-`stet build bench/main.stet -o tmp/bench && tmp/bench` times it. A tick takes 40 to 60 ns on the bus and about 10 ns at the depot, and a correction on a route of a million legs about 2 µs. A tick can take longer where many legs are within the tolerance of the bus, such as 1 µs if each is a meter long. So can a correction at the very edge of the tolerance, which may try a whole leg's points, at about 5 µs for each 30 s of driving.
+`stet build bench/main.stet -o tmp/bench && tmp/bench` times it. A tick takes 40 to 60 ns on the bus and about 10 ns at the depot, and a correction on a route of a million legs about 2 µs. A tick can take longer where many legs are within the tolerance of the bus, such as 2 µs if each is a meter long. So can a correction at the very edge of the tolerance, which may try a whole leg's points, at about 5 µs for each 30 s of driving.
 
 ## Where a route passes a place more than once
 On a street that's driven both ways, a position fits two passes, each with its own `along`. The rule is:

@@ -182,15 +182,28 @@ fn Route.slide(self, start: Size, position: Point, tolerance: Meters) -> Mark {
 
   var best = start
   for is_forward in [true, false] {
-    var index = best
+    var index = best, sidestep: Size? = none
     for _ in 1..@stretches.size {
       corner = if is_forward { @stretches[index].to } else { @stretches[index].from }
       if not corner.is_within(tolerance, position) { break }
       index = @neighbor(index, is_forward) else break
       next = @stretches[index]
       if next.length == 0 { continue }
-      if next.squared_distance(position) >= @stretches[best].squared_distance(position) { break }
-      best = index
+
+      // A street may step aside before it comes any nearer. But to look on round a turn would let
+      // drift across the mouth of a dead end count as driving.
+      nearest = @stretches[best]
+      if sidestep is some(first) and (next.opposes(nearest) or next.opposes(@stretches[first])) {
+        break
+      }
+
+      if next.squared_distance(position) < nearest.squared_distance(position) {
+        (best, sidestep) = (index, none)
+      } else if next.opposes(nearest) {
+        break
+      } else {
+        sidestep = sidestep else index
+      }
     }
   }
 

@@ -168,6 +168,12 @@ test "a turn just after the street steps aside is followed" {
   expect along_after(route, drive_to(420) + [at(428, 0)] + wait_at(380, 0)) == 1628
 }
 
+test "drifting across the mouth of a short dead end isn't a turn" {
+  out: List<Point> = [at(400, 0), at(400, 20), at(400, 0)]
+  route = route_through(out + [at(1000, 0)] + out + [at(0, 0)])
+  expect along_after(route, drive_to(400) + [at(404, 0)] + wait_at(396, 0)) == 396
+}
+
 test "a bus that turned back on a one-way part takes the first pass that goes its way" {
   route = route_through([at(1000, 0), at(1000, 500), at(500, 500), at(500, 0), at(0, 0)])
   far = 60 + each(0..4)
