@@ -168,10 +168,20 @@ test "a turn just after the street steps aside is followed" {
   expect along_after(route, drive_to(420) + [at(428, 0)] + wait_at(380, 0)) == 1628
 }
 
+// A street with a dead end at 400 m, which the bus serves on its way out and on its way back.
+fn with_dead_end(depth: Int) -> Route {
+  visit: List<Point> = [at(400, 0), at(400, depth), at(400, 0)]
+  route_through(visit + [at(1000, 0)] + visit + [at(0, 0)])
+}
+
 test "drifting across the mouth of a short dead end isn't a turn" {
-  out: List<Point> = [at(400, 0), at(400, 20), at(400, 0)]
-  route = route_through(out + [at(1000, 0)] + out + [at(0, 0)])
-  expect along_after(route, drive_to(400) + [at(404, 0)] + wait_at(396, 0)) == 396
+  expect along_after(with_dead_end(20), drive_to(400) + [at(404, 0)] + wait_at(396, 0)) == 396
+}
+
+test "a bus that comes out of a dead end hasn't turned for home" {
+  visit = [at(400, 14), at(400, 28), at(400, 40), at(400, 26)]
+  along = along_after(with_dead_end(45), drive_to(400) + visit + wait_at(396, 3))
+  expect along is some(shown) and (shown - 490).abs() <= 5
 }
 
 test "a bus that turned back on a one-way part takes the first pass that goes its way" {
