@@ -262,6 +262,13 @@ test "a bus that only drives on keeps its pass, whatever gaps its positions have
   }
 }
 
+// Gives the bus a position, and returns the distance along the route that a correction there shows.
+// A moment far from the route makes sure that it needs one.
+fn corrected_along(edit bus: Bus, now: Int, position: Point) -> Int {
+  for tick, point in [position, at(400, 500), position] { _ = bus.observe(now + tick, point) }
+  bus.guess(now + 2)?.along else panic("it's on the route")
+}
+
 type Sidestep = Int where -16 <= it <= 16
 type Drift = Int where -3 <= it <= 3
 
@@ -280,8 +287,29 @@ test "a turn counts from the farthest point, wherever the street steps aside" (
   back = if does_turn { bus.terms.tolerance + 1 } else { bus.terms.tolerance - sidestep.abs() }
   for now in 0..50 { _ = bus.observe(now, at(min(10 * now, farthest), north)) }
 
-  // A moment far from the route makes sure that the last position needs a correction.
   waiting = at(farthest - back, if farthest - back > 400 { sidestep } else { 0 })
-  for tick, position in [waiting, at(400, 500), waiting] { _ = bus.observe(50 + tick, position) }
-  expect bus.guess(52)?.along is some(along) and (along > bus.route.meters / 2) == does_turn
+  expect (corrected_along(edit bus, 50, waiting) > bus.route.meters / 2) == does_turn
+}
+
+type Depth = Int where 31 <= it <= 100
+type ShortOfTip = Int where 0 <= it <= 15
+
+test "a bus that got near the tip of a dead end has gone round it, wherever it's next seen" (
+  drawing: Drawing,
+  kmh: TownSpeed,
+  depth: Depth,
+  short: ShortOfTip,
+  east: Drift,
+) {
+  out: List<Point> = [at(0, 0), at(400, 0), at(400, depth), at(400, 0), at(1000, 0)]
+  var at_tip = Bus.new(route_through(drawing.points(out + out.reversed()[1..]), kmh))
+  for now in 0..60 {
+    _ = at_tip.observe(now, point_at(out, min(10 * now, 400 + depth - short)))
+  }
+
+  for north in -3..depth - short - 15 {
+    var bus = copy at_tip
+    along = corrected_along(edit bus, 60, at(400 + east, north))
+    expect (along - (400 + 2 * depth - north)).abs() <= 30
+  }
 }
