@@ -47,17 +47,14 @@ internal fn Route.follow(
 
   farthest = track.farthest
   latest = try @mark_on_pass(track, position, tolerance, skipped_ticks)
+  if @past_turnaround(track, latest, tolerance) is some(other) { return Track.new(other) }
+
   gone_back = -@meters_gained(track, latest)
   has_turned =
     gone_back > tolerance and gone_back - @corner_drift(farthest, latest, tolerance) > tolerance
   is_reversed = track.is_reversed != has_turned
-  if (is_reversed or gone_back > tolerance / 2) and @opposite(latest, tolerance) is some(other) {
-    // A bus is seldom seen at the very end of a street. If it got within half the tolerance of
-    // where the route turns around, then half the tolerance back shows that it went round. A way
-    // back that leaves at an angle is longer than what the bus has gone back along its own.
-    slant = if @turns_around_within(farthest, tolerance / 2) { tolerance } else { 0 }
-    went_round = 0 <= @meters_ahead(farthest.along, other.along) <= gone_back + tolerance + slant
-    if is_reversed or went_round { return Track.new(other) }
+  if is_reversed and @opposite(latest, latest.index, tolerance) is some(other) {
+    return Track.new(other)
   }
 
   if has_turned or gone_back <= 0 {
@@ -65,6 +62,28 @@ internal fn Route.follow(
   } else {
     Track { ..track, latest }
   }
+}
+
+// If a bus seems to have gone back because it went round a turnaround, this returns its mark on the
+// way back.
+fn Route.past_turnaround(self, track: Track, latest: Mark, tolerance: Meters) -> Mark? {
+  (farthest, gone_back) = (track.farthest, -@meters_gained(track, latest))
+  if gone_back <= tolerance / 2 { return none }
+
+  // A bus is seldom seen at the very end of a street. If it got within half the tolerance of where
+  // the route turns around, then half the tolerance back shows that it went round. A way back that
+  // leaves at an angle is longer than what the bus has gone back along its own.
+  slant = if @turns_around_within(farthest, tolerance / 2) { tolerance } else { 0 }
+  reach = gone_back + tolerance + slant
+  if @opposite(latest, latest.index, tolerance) is some(other)
+      and 0 <= @meters_ahead(farthest.along, other.along) <= reach {
+    return other
+  }
+
+  // At the mouth of a dead end, the latest mark may be on the street that led to it.
+  way_out = try @opposite(latest, farthest.index, tolerance)
+  if @meters_aside(way_out) >= tolerance / 2 { return none }
+  if 0 <= @meters_ahead(farthest.along, way_out.along) <= reach { way_out } else { none }
 }
 
 // Whether a stretch that goes against a mark's begins within some meters after it.
@@ -145,9 +164,9 @@ fn Route.mark_on_pass(
   if -reach <= @meters_gained(track, mark) <= reach + unseen { mark } else { none }
 }
 
-// Matches a mark's position to a pass that goes the other way.
-fn Route.opposite(self, mark: Mark, tolerance: Meters) -> Mark? {
-  @nearest_along(mark, mark.position, tolerance, stretch => stretch.opposes(@stretches[mark.index]))
+// Matches a mark's position to a pass that goes against the stretch at an index.
+fn Route.opposite(self, mark: Mark, index: Size, tolerance: Meters) -> Mark? {
+  @nearest_along(mark, mark.position, tolerance, stretch => stretch.opposes(@stretches[index]))
 }
 
 // Of the wanted stretches within the tolerance of a position, this starts from the one that takes
