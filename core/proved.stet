@@ -23,9 +23,10 @@ spec fn has_no_news_after(tracker: Tracker, last: Tick) -> Bool {
   if tracker.anchor is some(held) { held.tick <= last } else { true }
 }
 
-// A new bus and a new tracker start in step.
+// A new bus and a new tracker start in step, with the route and terms that they were given.
 pub fn start(route: Route, terms: Terms) -> (Bus, Tracker) {
   claim are_in_step(result.0, result.1) and result.0.last_tick() is none
+  claim identical(result.0.route, route) and result.0.terms == terms
 
   (Bus.new(route, terms), Tracker.new(route, terms))
 }
@@ -43,6 +44,12 @@ pub fn tick(edit bus: Bus, edit tracker: Tracker, now: Tick, position: Point) {
   }
 
   if bus.observe(now, position) is some(message) { _ = tracker.receive(now, message.bytes()) }
+}
+
+// They also agree at a tick that has no position, or while a heartbeat is on its way.
+pub proof fn agree(bus: Bus, tracker: Tracker, now: Tick) {
+  require are_in_step(bus, tracker)
+  claim if tracker.sighting(now) is :live(place) { bus.guess(now) == place }
 }
 
 // Whatever the depot has missed, one message puts it back in step, even if it's hours late.
