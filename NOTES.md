@@ -2,7 +2,12 @@
 
 ## Open questions about the spec
 1. Rules 6 and 8 can't both hold when a bus is at the very edge of the tolerance from its own pass, no point of the timetable there is near enough, and another pass is clearly within the tolerance. Rule 8 wins, since you asked that a bus at (0, 30) isn't on a detour from (0, 0), (300, 0), (20, 40), (300, 80). So a bus that drifts that far is shown on the other pass until its next correction. Is that the right way round?
-2. Does your radio ever pad a message with zero bytes? One that's padded to 7 or 10 bytes still passes its check, and can be shown as a detour in the wrong place. Mending that would change the format, so for now the radio has to keep each message's size.
+2. May the format change once? You asked that it stay, and every bus would have to be updated with the depot. It would mend three faults:
+   - A message that a radio pads with zeros to 7 or 10 bytes passes its check, and can be shown as a detour in the wrong place, despite rule 5. Inverting the check's bits would stop that, at no cost in bytes.
+   - A message that's repeated 18 hours later can make a dead radio look alive, despite rule 5. One more byte of stamp would make that 194 days.
+   - The timetable rounds each leg by itself, so a route of many short legs strays from its usual speeds and its true length. README.md has the figures. Carrying the remainders would stop that, but would change which place a message's step means.
+3. Should a bus remember its pass while only another is within the tolerance? Today one that turns off across the return lane, and is corrected there, takes up that lane. When it rejoins, it can be shown on its way home until it has driven on by more than the tolerance. To remember would be wrong for a bus that has really changed lanes.
+4. Should a turn take more than one position? Today a waiting bus whose GPS reads 20 m ahead and then 20 m behind has gone back by 40 m, so it has turned, though neither reading is off by the tolerance. To wait for several would notice each real turn later.
 
 ## Rules that must always hold
 1. While messages arrive, the depot shows my bus within the tolerance of where it is, at every tick, on its route or off it.
@@ -23,9 +28,10 @@
 - Drift across the inside of a corner looks longer along the route than it is. So while a bus is within the tolerance of its farthest position in a straight line, twice the two positions' distances from the route are taken off how far it has gone back.
 - A bus that gets within half the tolerance of a turnaround, and then comes back by more than half the tolerance, has gone round it. Where a short leg joins two lanes, the turnaround is its middle.
 - After a gap in its positions, a bus keeps its pass if it could have driven on that far, at 30 m for each tick that it missed.
-- After a detour, a bus takes up the pass that it left, unless it rejoins somewhere else and is clearly moving the other way.
+- After a detour, a bus takes up the pass that it left, unless it rejoins somewhere else and is clearly moving the other way. Rejoining more than the tolerance behind where it left is a turn. After a shortcut, where the route is over twice as long as the straight line, its direction alone decides.
 - On a detour, the guess stays at the last coordinates. One that's over 16 km from the route's start takes 10 bytes.
 - On a route that isn't a loop, the guess waits at the end.
+- A repeated point is a leg of no length. It takes 1/16 s, and any stop time that it has.
 - A correction also sets a pace, from standing still to 1¾ of the usual speed, so a red light or a slow street doesn't cost a message every few seconds.
 - A bus with no GPS position sends nothing, and so goes stale. A bus that restarts begins with a correction.
 - `observe` refuses a tick that isn't later than the one before.

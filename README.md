@@ -55,6 +55,8 @@ fn main() {
 
 A `Place` has a `point`, and `along`, the meters from the route's start, which is none on a detour. The terms in the example are the defaults. A bus is stale once its newest message is older than `heartbeat_seconds + grace_seconds`.
 
+Each leg is rounded to a whole meter and to 1/16 s, and those errors add up, so use legs of 20 m or more where you can. With legs of 10 m, `along` can be 1.5% off in the demo's town, and a usual speed of 50 km/h is 4% slow. With legs of 2 m it's 15% fast, and the demo's day costs up to 7% more bytes. The tolerance holds all the same.
+
 Each message carries the predictor's whole state, so any one repairs a loss, and it's safe to send one again. Its last byte is a check that starts from `route.tag`, a hash of the route. Two routes share a tag once in 256 times, so see that yours differ if you rely on it to catch a mix-up. The radio has to deliver each message at its exact size, since one that's padded with zeros still passes the check, and can be read as a wrong position. Messages aren't signed or encrypted. The format is at the top of core/wire.stet.
 
 `stet run demo/main.stet` runs a day on three lines, with rush hours, a detour and a dead radio.
@@ -67,14 +69,15 @@ On a street that's driven both ways, a position fits two passes, each with its o
 - Once it has gone back farther than that, however slowly, the next correction puts it on a pass that goes its way, if one is within the tolerance.
 
 Its limits are:
-- For a bus's first position, and within the tolerance of where the route turns around, either pass may be chosen. The rule then keeps that choice, so a wrong one lasts until the bus has moved by more than the tolerance and needs a correction.
+- For a bus's first position, and within the tolerance of where the route turns around, either pass may be chosen. The rule then keeps that choice, so a wrong one lasts until the bus has moved by more than the tolerance and needs a correction. If both passes go the same way, it lasts until they part. A bay or a roundabout counts as a place where the route turns around, if two of its legs point more than 120° apart.
 - The bus only knows its GPS positions. Two that are more than the tolerance apart along the route look like driving, and a turnaround that's made during a gap in them may only be noticed afterward.
+- A bus that's corrected where only another pass is within the tolerance, as when it turns off across the return lane, takes up that pass.
 - A message can only name a point of the timetable, and at the very edge of the tolerance the bus's own pass may have none that's near enough. It's then shown on another pass, if one is within the tolerance with a meter to spare, and otherwise at plain coordinates. Either way it remembers its own pass for the next correction.
 - No message is sent just to change the pass. So between corrections, the guess can round a turn ahead of the bus, for as long as its point is within tolerance.
 
 ## What's proved
 These hold for every route, terms and position. The laws about both sides are in core/proved.stet.
-- If each message arrives in the tick that it's sent, then at every tick that the bus observes, the depot shows it as live, exactly at the bus's own guess, and within tolerance.
+- If each message arrives in the tick that it's sent, then at every tick that the bus observes, the depot shows it as live, exactly at the bus's own guess, and within tolerance. At any other tick, a bus that's shown as live is still at its own guess.
 - Whatever was lost before, the bus's latest message puts the two predictors in the same state, even if it's 9 hours late.
 - After the first message, a correction is sent exactly when the guess is too far off. Otherwise only a heartbeat is sent, exactly when it's due, and it changes no later guess.
 - A correction never puts a bus on a detour if any point of the timetable is within the tolerance with 2 m to spare, whatever pass it was on. The timetable has a point for each 1/16 s of the trip, so they're about a meter apart at 60 km/h, and more on a faster leg. A bus that's back from a detour keeps its plain coordinates until it needs a correction.
@@ -91,8 +94,8 @@ The proofs stop here:
 - They take the timetable's points as the route, and say nothing of which pass a bus is shown on.
 
 ## What's only tested
-- That the timetable follows the speeds and stop times, against a plain version in floats.
-- The rule for passes, against a plain model of it, on generated drives with waits and drift, and on whole days with 3 m of GPS noise. Its finer points in NOTES.md have examples.
+- That the timetable follows the speeds and stop times, against a plain version in floats that rounds each leg in the same way. `along`, and which routes `Route.new` refuses, are also only tested.
+- The rule for passes, against a plain model of it, on generated drives with waits, drift, gaps, sidesteps and dead ends, and on whole days with 3 m of GPS noise. Its finer points in NOTES.md have examples.
 - That the 2 m for a detour also holds from the legs' own straight lines, on tangled routes at up to 60 km/h.
 - That the bus picks the right leg and pace. A poor choice would cost bytes or give a wrong `along`, but the point would still be within tolerance.
 - That a route's tag is the hash that the format says.
