@@ -44,6 +44,7 @@ internal fn Route.follow(
 ) -> Track? {
   proved require track.fits(self)
   claim if result is some(next) { next.fits(self) }
+  claim never panics
 
   farthest = track.farthest
   latest = try @mark_on_pass(track, position, tolerance, skipped_ticks)
@@ -67,6 +68,10 @@ internal fn Route.follow(
 // If a bus seems to have gone back because it went round a turnaround, this returns its mark on the
 // way back.
 fn Route.past_turnaround(self, track: Track, latest: Mark, tolerance: Meters) -> Mark? {
+  proved require track.fits(self), latest.index < @stretches.size
+  claim if result is some(mark) { mark.index < @stretches.size }
+  claim never panics
+
   (farthest, gone_back) = (track.farthest, -@meters_gained(track, latest))
   if gone_back <= tolerance / 2 { return none }
 
