@@ -1,13 +1,7 @@
 # Notes
 
 ## Open questions about the spec
-1. Rules 6 and 8 can't both hold when a bus is at the very edge of the tolerance from its own pass, no point of the timetable there is near enough, and another pass is clearly within the tolerance. Rule 8 wins, since you asked that a bus at (0, 30) isn't on a detour from (0, 0), (300, 0), (20, 40), (300, 80). So a bus that drifts that far is shown on the other pass until its next correction. Is that the right way round?
-2. May the format change once? You asked that it stay, and every bus would have to be updated with the depot. It would mend three faults:
-   - A message that a radio pads with zeros to 7 or 10 bytes passes its check, and can be shown as a detour in the wrong place, despite rule 5. Inverting the check's bits would stop that, at no cost in bytes.
-   - A message that's repeated 18 hours later can make a dead radio look alive, despite rule 5. One more byte of stamp would make that 194 days.
-   - The timetable rounds each leg by itself, so a route of many short legs strays from its usual speeds and its true length. README.md has the figures. Carrying the remainders would stop that, but would change which place a message's step means.
-3. Should a bus remember its pass while only another is within the tolerance? Today one that turns off across the return lane, and is corrected there, takes up that lane. When it rejoins, it can be shown on its way home until it has driven on by more than the tolerance. To remember would be wrong for a bus that has really changed lanes.
-4. Should a turn take more than one position? Today a waiting bus whose GPS reads 20 m ahead and then 20 m behind has gone back by 40 m, so it has turned, though neither reading is off by the tolerance. To wait for several would notice each real turn later.
+None.
 
 ## Rules that must always hold
 1. While messages arrive, the depot shows my bus within the tolerance of where it is, at every tick, on its route or off it.
@@ -17,13 +11,14 @@
 5. A late, repeated or damaged message never replaces newer news, makes a dead radio look alive, or crashes the depot.
 6. GPS drift within the tolerance never moves a waiting bus to another pass of its route, apart from the limits in README.md.
 7. A bus that really turns back is followed, however slowly it goes.
-8. A correction puts a bus on a detour only if no point of its route is within the tolerance, apart from rounding.
+8. A correction puts a bus on a detour only if no point of its route is within the tolerance, apart from rounding. At the edge of the tolerance, this wins over rule 6.
 
 ## Other rules
 - A distance that's exactly the tolerance is within it.
 - A heartbeat is due `heartbeat_seconds` after the last message of either kind.
 - Points are rounded to meters, so whether a bus is on a detour can go either way in the last meter or two of the tolerance. On a very fast leg, add the distance that takes 1/16 s. A bus is shown on its route again at the first correction that finds one.
 - A pass goes a turned bus's way if it points more than 120° from the one that the bus was on. If there are several, the bus takes the nearest by the route. If there's none, it's followed backward along its own until one comes within the tolerance.
+- One position is enough for a turn. So a waiting bus whose GPS reads 20 m ahead and then 20 m behind has turned.
 - A turn counts from when it happens. A bus that turns twice between two corrections is going its first way again.
 - Drift across the inside of a corner looks longer along the route than it is. So while a bus is within the tolerance of its farthest position in a straight line, twice the two positions' distances from the route are taken off how far it has gone back.
 - A bus that gets within half the tolerance of a turnaround, and then comes back by more than half the tolerance, has gone round it. Where a short leg joins two lanes, the turnaround is its middle.

@@ -1,7 +1,7 @@
 # surprises
 Tracks buses over a metered radio. A bus and its depot run the same integer predictor, from the route's usual speeds and stop times. The bus sends 6 bytes when that shared guess is too far off, 7 for plain coordinates on a detour, and otherwise only a heartbeat. In the demo's town, a bus's 16-hour day takes about 12 KB, where coordinates every second would take 400 KB.
 
-The package has no radio or clock of its own. You give it ticks, which are whole seconds on a clock that both sides share, and positions, which are whole meters on a flat grid such as UTM. The radio only has to go one way, and has to say which bus sent each message. After a loss, the depot can be wrong until the next message gets through or the bus is shown as stale.
+The package has no radio or clock of its own. You give it ticks, which are whole seconds on a clock that both sides share, and positions, which are whole meters on a flat grid such as UTM. The radio only has to go one way. It has to say which bus sent each message, and to drop messages that are over 18 hours old. After a loss, the depot can be wrong until the next message gets through or the bus is shown as stale.
 
 ## Using it
 Add it to your project with `stet add PATH/TO/THIS/FOLDER town/surprises`.
@@ -71,7 +71,7 @@ On a street that's driven both ways, a position fits two passes, each with its o
 Its limits are:
 - For a bus's first position, and within the tolerance of where the route turns around, either pass may be chosen. The rule then keeps that choice, so a wrong one lasts until the bus has moved by more than the tolerance and needs a correction. If both passes go the same way, it lasts until they part. A bay or a roundabout counts as a place where the route turns around, if two of its legs point more than 120° apart.
 - The bus only knows its GPS positions. Two that are more than the tolerance apart along the route look like driving, and a turnaround that's made during a gap in them may only be noticed afterward.
-- A bus that's corrected where only another pass is within the tolerance, as when it turns off across the return lane, takes up that pass.
+- A bus that's corrected where only another pass is within the tolerance, as when it turns off across the return lane, takes up that pass. That also happens as a bus comes back from a detour across the return lane, and it can then be shown going the wrong way for as long as it waits there.
 - A message can only name a point of the timetable, and at the very edge of the tolerance the bus's own pass may have none that's near enough. It's then shown on another pass, if one is within the tolerance with a meter to spare, and otherwise at plain coordinates. Either way it remembers its own pass for the next correction.
 - No message is sent just to change the pass. So between corrections, the guess can round a turn ahead of the bus, for as long as its point is within tolerance.
 
