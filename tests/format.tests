@@ -1,7 +1,8 @@
-// What the proofs of the format leave out: the route's tag, and damage to more than one byte.
+// The format through the package's public calls, and what its proofs leave out: the route's tag,
+// and damage to more than one byte.
 import crc
 import random
-import surprises { Bus, Leg, Point, Route, Tracker }
+import surprises { Bus, Leg, Place, Point, Route, Tracker }
 
 fn low_bytes(number: Int, count: Size) -> List<u8> {
   List.filled_by(count, index => u8.wrap(number >> (8 * index)))
@@ -53,9 +54,26 @@ test "a message of any size is accepted at most 1 time in 256 if it's garbled at
   expect accepted <= 130
 }
 
-// README.md warns of this. A CRC's own CRC is 0, and a message has only its size to say its form.
-test "the check doesn't show that a radio has padded a message with zeros" {
-  var tracker = Tracker.new(street())
-  expect tracker.receive(sent, message_from(100) + [0, 0, 0]) == :correction
-  expect tracker.sighting(sent) is :live(place) and place.point.y < -30_000_000
+fn readme_route() -> Route {
+  Route.new(Point { x: 0, y: 0 }, [
+    Leg { to: Point { x: 1000, y: 0 }, kmh: 36, stop_seconds: 20 },
+    Leg { to: Point { x: 1000, y: 500 }, kmh: 30 },
+  ])
+}
+
+fn with_zeros(bytes: [u8], count: Size) -> List<u8> { concat([bytes, List.filled(count, u8(0))]) }
+
+test "a message is refused with zeros added, and then taken as it was sent" {
+  (north, size, along) = each<(Int, Int, Int?)>((0, 6, 400), (300, 7, none))
+  point = Point { x: 400, y: north }
+  var bus = Bus.new(readme_route()), tracker = Tracker.new(readme_route())
+  message = bus.observe(100, point) else panic("a bus begins with a message")
+  expect message.bytes().size == size
+  for zeros in 1..=4 {
+    expect tracker.receive(100, with_zeros(message.bytes(), zeros)) fails _
+    expect tracker.sighting(100) == :unheard
+  }
+
+  expect tracker.receive(100, message.bytes()) == :correction
+  expect tracker.sighting(100) == :live(Place { point, along })
 }
