@@ -154,6 +154,30 @@ pub fn damage(
   )
 }
 
+// A bus's message arrives with some zeros added at its end. It's refused, whenever it arrives and
+// whatever route the depot has.
+pub fn pad(
+  edit bus: Bus,
+  edit tracker: Tracker,
+  sent: Tick,
+  position: Point,
+  arrives: Tick,
+  bytes: [u8],
+) -> ProofOnly<Bool> {
+  claim if succeeds { result }
+
+  message = bus.observe(sent, position) else return proof_only(true)
+  is_taken = accepts(edit tracker, arrives, bytes)
+  proof_only(if is_padding_of(message.bytes(), bytes) { not is_taken })
+}
+
+// Whether some bytes are a message and then one or more zeros.
+spec fn is_padding_of(message: [u8], bytes: [u8]) -> Bool {
+  bytes.size > message.size
+    and bytes[..message.size] == message
+    and every i in message.size..bytes.size { bytes[i] == 0 }
+}
+
 // A depot refuses every message of a route with another tag.
 pub fn mix_up(
   edit bus: Bus,
