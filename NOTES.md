@@ -12,6 +12,7 @@ None.
 6. GPS drift within the tolerance never moves a waiting bus to another pass of its route, apart from the limits in README.md.
 7. A bus that really turns back is followed, however slowly it goes.
 8. A correction puts a bus on a detour only if no point of its route is within the tolerance, apart from rounding. At the edge of the tolerance, this wins over rule 6.
+9. A message with zeros added is never believed.
 
 ## Other rules
 - A distance that's exactly the tolerance is within it.

@@ -13,7 +13,16 @@ internal spec fn spells(
 ) -> Bool {
   fields_of(guess, start, bytes.size) is some(fields)
     and little_endian(bytes[..2]) == tick % (1 << 16)
-    and little_endian(bytes[2..bytes.size - 1]) == 2 * fields + if is_heartbeat { 1 } else { 0 }
+    and body_of(bytes) == 2 * fields + if is_heartbeat { 1 } else { 0 }
+}
+
+// Returns the body as a number, without a top bit that's only there to keep the check from being 0.
+spec fn body_of(bytes: [u8]) -> Int {
+  require bytes.size >= 3
+
+  body = little_endian(bytes[2..bytes.size - 1])
+  if bytes.size == 6 or bytes[bytes.size - 1] != 0x89 { return body }
+  body % if bytes.size == 7 { 1 << 31 } else { 1 << 55 }
 }
 
 // Returns the body's bits above the first, or none if a message of that size can't hold the guess.
@@ -40,9 +49,12 @@ spec fn is_near(point: Point, start: Point) -> Bool {
   -(1 << 14) <= point.x - start.x < 1 << 14 and -(1 << 14) <= point.y - start.y < 1 << 14
 }
 
-// Whether the bytes are of a message's size, and end with the check of those before it.
+// Whether the bytes are of a message's size, and end with the check of those before it. Only the
+// shortest size may end in a zero.
 internal spec fn is_checked(bytes: [u8], tag: u8) -> Bool {
-  bytes.size is 6 | 7 | 10 and bytes[bytes.size - 1] == crc8(tag, bytes[..bytes.size - 1])
+  bytes.size is 6 | 7 | 10
+    and bytes[bytes.size - 1] == crc8(tag, bytes[..bytes.size - 1])
+    and (bytes.size == 6 or bytes[bytes.size - 1] != 0)
 }
 
 internal spec fn crc8(start: u8, bytes: [u8]) -> u8 {
@@ -62,6 +74,10 @@ internal fn remainder(byte: u8) -> u8 {
 
 proof fn remainders_differ(a: u8, b: u8) {
   claim if a != b { remainder(a) != remainder(b) } by bits
+}
+
+internal proof fn top_bit_changes_remainder(crc: u8, byte: u8) {
+  claim remainder(crc ^ (byte ^ 0x80)) == remainder(crc ^ byte) ^ 0x89 by bits
 }
 
 // The check is different for any other tag.

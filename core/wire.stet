@@ -8,6 +8,9 @@
 //                    Bits that are left over are 0.
 //   1 byte           a CRC-8 (polynomial 0x07) of the bytes before it, starting from the route's tag
 //
+// A message of 7 or 10 bytes never ends in a zero, so it can't be a shorter one that a radio has
+// padded. If its check would be 0, the top bit of its body is set, which makes the check 0x89.
+//
 // The tag is the low byte of a CRC-32 of the route: its start's x and y in 4 bytes each, and then
 // each leg's x and y in 4 bytes, and its kmh and stop_seconds in 2.
 import ./format { crc8, is_checked, least_size, remainder, spells }
@@ -21,6 +24,9 @@ const max_size = 10
 
 const near_bits = 15
 const far_bits = 26
+
+// What a check of 0 becomes when the body's top bit is set.
+const escaped_check = 0x89
 
 // Half of the 2^16 stamps are read as the past, and the others as a clock that's ahead.
 internal const max_delay = (1 << 15) - 1
@@ -76,7 +82,9 @@ internal fn encode(route: Route, report: Report) -> Message {
 
   (fields, body_size) = pack_guess(route.start, report.anchor.guess)
   body = u64(fields * 2 + Int(report.kind is :heartbeat))
-  Packet { stamp: u16.wrap(report.anchor.tick), body, body_size }.write(route.tag, report.kind)
+  var packet = Packet { stamp: u16.wrap(report.anchor.tick), body, body_size }
+  if packet.looks_padded(route.tag) { packet = packet.escaped(route.tag) }
+  packet.write(route.tag, report.kind)
 }
 
 // `now` is the tick at which the message arrived, which supplies the high bits of its own.
@@ -90,17 +98,20 @@ internal fn decode(route: Route, bytes: [u8], now: Tick) -> Report fails Refused
   }
 
   packet = Packet.read(route.tag, bytes)
-  guess = unpack_guess(route.start, Int(packet.body / 2), packet.body_size) else fail :bad_body
+  is_escaped = packet.body_size > 3 and bytes[bytes.size - 1] == escaped_check
+  body = if is_escaped { packet.body % top_bit(packet.body_size) } else { packet.body }
+  guess = unpack_guess(route.start, Int(body / 2), packet.body_size) else fail :bad_body
   if not guess.fits(route) { fail :bad_body }
   delay = Int(u16.wrap(now) -% packet.stamp)
   if delay > min(now, max_delay) { fail :ahead_of_clock }
 
-  kind: Kind = if packet.body % 2 == 1 { :heartbeat } else { :correction }
+  kind: Kind = if body % 2 == 1 { :heartbeat } else { :correction }
   Report { kind, anchor: Anchor { tick: now - delay, guess } }
 }
 
 fn pack_guess(start: Point, guess: Guess) -> (Int, BodySize) {
   claim result.0 >= 0 and fits_in(result.0 * 2 + 1, result.1)
+  claim if result.1 > 3 { result.0 * 2 + 1 < top_bit(result.1) }
   claim unpack_guess(start, result.0, result.1) == guess
 
   match guess {
@@ -149,8 +160,25 @@ spec fn fits_in(body: Int, size: BodySize) -> Bool {
   body < if size == 3 { 1 << 24 } else if size == 4 { 1 << 32 } else { 1 << 56 }
 }
 
+fn top_bit(size: BodySize) -> u64 { 1 << (8 * size - 1) }
+
+// Whether the message would end in a zero that could be padding.
+fn Packet.looks_padded(self, tag: u8) -> Bool { @body_size > 3 and @check(tag) == 0 }
+
+fn Packet.escaped(self, tag: u8) -> Packet {
+  proved require @looks_padded(tag), @body < top_bit(@body_size)
+  claim result.check(tag) == escaped_check
+
+  escaped = Packet { ..self, body: @body + top_bit(@body_size) }
+  spec last = @body_size + 1
+  prove escaped.bytes()[..last] == @bytes()[..last] by { cases @body_size == 4 }
+  prove escaped.bytes()[last] == @bytes()[last] ^ 0x80 by { cases @body_size == 4 }
+  proof format.top_bit_changes_remainder(crc8(tag, @bytes()[..last]), @bytes()[last])
+  escaped
+}
+
 fn Packet.write(self, tag: u8, kind: Kind) -> Message {
-  proved require fits_in(@body, @body_size)
+  proved require fits_in(@body, @body_size), not @looks_padded(tag)
   claim Packet.read(tag, result.bytes()) == self
 
   var buffer = [u8(0); max_size]
@@ -179,7 +207,8 @@ fn Packet.read(tag: u8, bytes: [u8]) -> Packet fails Refused {
 
   packet = Packet { stamp: bytes.load_le16(0), body, body_size }
   prove packet.bytes() == bytes[..bytes.size - 1]
-  if bytes[2 + body_size] != packet.check(tag) { fail :bad_check }
+  check = bytes[2 + body_size]
+  if check != packet.check(tag) or (check == 0 and body_size > 3) { fail :bad_check }
   packet
 }
 

@@ -82,3 +82,21 @@ test "a body that no bus would send is refused, even with a good check" {
   edge = -(1 << 25)
   expect decode_body(Route.new(at(edge, 0), [leg(edge, 10)]), 0, 4) fails :bad_body
 }
+
+test "a detour whose check would be 0 sets its top bit, and still says the same" {
+  route = corner()
+  guess = Guess.off_route(at(each(5, 99_999), 5))
+  var escaped = 0
+  for tick in 0..256 {
+    report = Report { kind: :correction, anchor: Anchor { tick, guess } }
+    bytes = copy encode(route, report).bytes()
+    expect bytes.last() != 0 and decode(route, bytes, tick) == report
+    if bytes[bytes.size - 2] < 0x80 { continue }
+
+    expect bytes.last() == 0x89
+    escaped += 1
+  }
+
+  // Each value of the stamp's low byte gives another check.
+  expect escaped == 1
+}
