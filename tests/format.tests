@@ -77,3 +77,10 @@ test "a message is refused with zeros added, and then taken as it was sent" {
   expect tracker.receive(100, message.bytes()) == :correction
   expect tracker.sighting(100) == :live(Place { point, along })
 }
+
+// A bus that missed the update sends these bytes from (400, 0), at tick 100.
+test "a message in the first format is refused, with or without a zero added" {
+  var tracker = Tracker.new(readme_route())
+  expect tracker.receive(100, with_zeros([100, 0, 248, 39, 0, 97], each(0, 1))) fails :bad_check
+  expect tracker.sighting(100) == :unheard
+}
