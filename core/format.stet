@@ -57,6 +57,11 @@ internal spec fn is_checked(bytes: [u8], tag: u8) -> Bool {
     and (bytes.size == 6 or bytes[bytes.size - 1] != 0)
 }
 
+// Every message in the package's first format had one of these sizes, and ended with its plain CRC.
+internal spec fn is_in_first_format(bytes: [u8], tag: u8) -> Bool {
+  bytes.size is 6 | 7 | 10 and bytes[bytes.size - 1] == crc8(tag, bytes[..bytes.size - 1])
+}
+
 internal spec fn crc8(start: u8, bytes: [u8]) -> u8 {
   last = bytes.last() else return start
   remainder(crc8(start, bytes[..bytes.size - 1]) ^ last)

@@ -178,6 +178,21 @@ spec fn is_padding_of(message: [u8], bytes: [u8]) -> Bool {
     and every i in message.size..bytes.size { bytes[i] == 0 }
 }
 
+// A bus on the depot's route has missed the update, and sends a message in the first format. It's
+// refused, whether it arrives as it was sent or with zeros added.
+pub fn missed_update(
+  edit tracker: Tracker,
+  message: [u8],
+  arrives: Tick,
+  bytes: [u8],
+) -> ProofOnly<Bool> {
+  proved require format.is_in_first_format(message, tracker.route.tag)
+  claim result
+
+  is_taken = accepts(edit tracker, arrives, bytes)
+  proof_only(if bytes == message or is_padding_of(message, bytes) { not is_taken })
+}
+
 // A depot refuses every message of a route with another tag.
 pub fn mix_up(
   edit bus: Bus,
