@@ -13,6 +13,7 @@ None.
 7. A bus that really turns back is followed, however slowly it goes.
 8. A correction puts a bus on a detour only if no point of its route is within the tolerance, apart from rounding. At the edge of the tolerance, this wins over rule 6.
 9. A message with zeros added is never believed.
+10. A bus that missed the update of the format is never shown in the wrong place, since a depot refuses every message in the first format for its route.
 
 ## Other rules
 - A distance that's exactly the tolerance is within it.

@@ -57,7 +57,7 @@ A `Place` has a `point`, and `along`, the meters from the route's start, which i
 
 Each leg is rounded to a whole meter and to 1/16 s, and those errors add up, so use legs of 20 m or more where you can. With legs of 10 m, `along` can be 1.5% off in the demo's town, and a usual speed of 50 km/h is 4% slow. With legs of 2 m it's 15% fast, and the demo's day costs up to 7% more bytes. The tolerance holds all the same.
 
-Each message carries the predictor's whole state, so any one repairs a loss, and it's safe to send one again. Its last byte is a check that starts from `route.tag`, a hash of the route. Two routes share a tag once in 256 times, so see that yours differ if you rely on it to catch a mix-up. The radio has to deliver each message at its exact size, since one that's padded with zeros is refused. Messages aren't signed or encrypted. The format is at the top of core/wire.stet.
+Each message carries the predictor's whole state, so any one repairs a loss, and it's safe to send one again. Its last byte is a check that starts from `route.tag`, a hash of the route. Two routes share a tag once in 256 times, so see that yours differ if you rely on it to catch a mix-up. The radio has to deliver each message at its exact size, since one that's padded with zeros is refused. Messages aren't signed or encrypted. The format is at the top of core/wire.stet. It has changed once, so update the buses with the depot, which refuses messages in the first format.
 
 `stet run demo/main.stet` runs a day on three lines, with rush hours, a detour and a dead radio.
 
@@ -87,6 +87,7 @@ These hold for every route, terms and position. The laws about both sides are in
 - A stale bus is shown at its own guess for the tick of the depot's newest message, with that tick, and that's within tolerance of where it then was.
 - Every byte of a message, including its check, is as the format says, in the shortest form that fits. Any bytes that the depot accepts have the right check, and are read as the format says. core/format.stet states the format apart from the code.
 - A message is refused if any one byte is changed, if any number of zeros is added at its end, or if it's for a route with another tag.
+- A depot refuses every message in the package's first format for its route, with or without zeros added.
 - `Route.new`, `observe`, `guess`, `receive` and `sighting` never panic, whatever bytes arrive. `observe`, `receive` and `sighting` never allocate, and the last two always finish.
 
 The proofs stop here:

@@ -53,7 +53,7 @@ spec fn is_near(point: Point, start: Point) -> Bool {
 // shortest size may end in a zero.
 internal spec fn is_checked(bytes: [u8], tag: u8) -> Bool {
   bytes.size is 6 | 7 | 10
-    and bytes[bytes.size - 1] == crc8(tag, bytes[..bytes.size - 1])
+    and bytes[bytes.size - 1] == ~crc8(tag, bytes[..bytes.size - 1])
     and (bytes.size == 6 or bytes[bytes.size - 1] != 0)
 }
 

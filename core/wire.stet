@@ -6,7 +6,11 @@
 //                      4: off it. Meters east and north of its start, each plus 2^14 in 15 bits
 //                      7: far off it. x and y, each plus 2^25 in 26 bits
 //                    Bits that are left over are 0.
-//   1 byte           a CRC-8 (polynomial 0x07) of the bytes before it, starting from the route's tag
+//   1 byte           a CRC-8 (polynomial 0x07) of the bytes before it, starting from the route's tag,
+//                    with its bits inverted
+//
+// The first format didn't invert the check, so all its messages are refused. Their steps mean other
+// places.
 //
 // A message of 7 or 10 bytes never ends in a zero, so it can't be a shorter one that a radio has
 // padded. If its check would be 0, the top bit of its body is set, which makes the check 0x89.
@@ -219,7 +223,7 @@ spec fn Packet.bytes(self) -> [u8] {
 }
 
 fn Packet.check(self, tag: u8) -> u8 {
-  claim result == crc8(tag, @bytes())
+  claim result == ~crc8(tag, @bytes())
 
   proof table_has_remainders()
   var crc = crc_table[tag ^ u8.wrap(@stamp)]
@@ -230,7 +234,7 @@ fn Packet.check(self, tag: u8) -> u8 {
     crc = crc_table[crc ^ u8.wrap(@body >> (8 * index))]
   }
 
-  crc
+  ~crc
 }
 
 fn crc_of_each_byte() -> [u8; 256] {

@@ -11,10 +11,11 @@ fn bytes_of(route: Route, guess: Guess, kind: Kind = :correction) -> List<u8> {
 // These bytes were worked out by a separate program, from the description of the format.
 test "the format" {
   expect corner().tag == 124
-  expect bytes_of(corner(), :on_route(0xa05, 4), :heartbeat) == [0x34, 0x12, 0x59, 0xa0, 0x00, 0x9c]
-  expect bytes_of(corner(), :off_route(at(-70, 300))) == [0x34, 0x12, 0x74, 0x7f, 0x2c, 0x41, 0x17]
+  expect bytes_of(corner(), :on_route(0xa05, 4), :heartbeat) == [0x34, 0x12, 0x59, 0xa0, 0x00, 0x63]
+  expect bytes_of(corner(), :off_route(at(-70, 300))) == [0x34, 0x12, 0x74, 0x7f, 0x2c, 0x41, 0xe8]
+  expect bytes_of(corner(), :off_route(at(-70, 464))) == [0x34, 0x12, 0x74, 0x7f, 0xd0, 0xc1, 0x89]
   expect bytes_of(corner(), :off_route(at(20_000, -1)))
-    == [0x34, 0x12, 0x40, 0x9c, 0x00, 0xfc, 0xff, 0xff, 0x0f, 0x2c]
+    == [0x34, 0x12, 0x40, 0x9c, 0x00, 0xfc, 0xff, 0xff, 0x0f, 0xd3]
 }
 
 test "decoding undoes encoding, however late" (report: Report, start: Point, delay: u16) {
