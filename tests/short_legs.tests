@@ -1,0 +1,45 @@
+// Routes that are drawn with a point every few meters, as a map has them.
+import surprises { Bus, Kind, Leg, Place, Point, Route }
+
+fn at(x: Int, y: Int) -> Point { Point { x, y } }
+
+// 5 km to the east at 50 km/h, with a stop at each full kilometer.
+fn street(leg_meters: Int, stop_seconds: u16 = 0) -> Route {
+  legs = List.filled_by(5000 / leg_meters, index => {
+    x = (index + 1) * leg_meters
+    Leg { to: at(x, 0), kmh: 50, stop_seconds: if x % 1000 == 0 { stop_seconds } else { 0 } }
+  })
+
+  Route.new(at(0, 0), legs)
+}
+
+test "a bus that keeps to the usual speed pays for one correction" {
+  var bus = Bus.new(street(each(10, 2))), sent = List<(Int, Kind)>()
+  for now in 0..=360 {
+    if bus.observe(now, at((125 * now + 4) / 9, 0)) is some(message) {
+      sent.push((now, message.kind))
+    }
+
+    if now == 300 {
+      expect bus.guess(now) is some(place) and place.point.is_within(4, at(4167, 0))
+    }
+  }
+
+  expect sent == [(0, Kind.correction)] + List.filled_by(6, n => (60 * (n + 1), Kind.heartbeat))
+}
+
+test "the guess waits at a stop when the usual speed has it there" {
+  var bus = Bus.new(street(10, stop_seconds: 20))
+  _ = bus.observe(0, at(0, 0))
+  for now in 349..=367 {
+    expect bus.guess(now) == Place { point: at(4000, 0), along: 4000 }
+  }
+}
+
+test "a slanted street has its true length" {
+  legs = List.filled_by(1000, index => Leg { to: at(3 * (index + 1), 2 * (index + 1)), kmh: 36 })
+  var bus = Bus.new(Route.new(at(0, 0), legs))
+  expect bus.route.meters is 3605 | 3606
+  _ = bus.observe(0, at(1500, 1000))
+  expect bus.guess(0)?.along is some(along) and (along - 1803).abs() <= 2
+}
