@@ -2,7 +2,7 @@
 // moment of a trip.
 //
 // The bus and the depot must get the same answers on any machine, so there are only integers here.
-part matching, passes, rounding
+part matching, passes, rounding, truth
 
 import crc
 import ./box_tree { BoxTree, Search }
@@ -107,6 +107,16 @@ spec fn indexes_seconds(by_second: [u32], stretches: [Stretch], steps: Int) -> B
 
 // A route that ends at its start is a loop, which a bus drives again and again.
 pub fn Route.new(start: Point, legs: [Leg]) -> Route fails BadRoute {
+  // Neither `along` nor the timetable drifts from the truth, however many legs there are.
+  claim if succeeds {
+    every count in 1..=legs.size { result.is_true_after(legs[..count]) }
+  }
+
+  claim if succeeds {
+    result.start == start and is_true_length(result.meters, start, legs)
+  }
+
+  claim if succeeds { is_true_time(result.steps, start, legs) }
   claim never panics
 
   if legs.is_empty() { fail :no_legs }

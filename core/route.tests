@@ -1,4 +1,4 @@
-import ./samples { SmallLeg, at, corner, leg, square, town_legs }
+import ./samples { SmallLeg, TownSpeed, at, corner, leg, square, town_legs }
 
 fn Route.after(self, seconds: Int) -> Spot { @spot_at(seconds * steps_per_second - 1) }
 
@@ -35,32 +35,78 @@ test "a route can cross the whole map" {
   expect route.spot_at(route.steps / 2).point.is_within(2000, at(0, 0))
 }
 
-// A plain timetable, which walks the legs in floats. It returns x, y and the distance along.
-fn plain_spot(legs: [Leg], step: Step) -> (F64, F64, F64) {
-  var x = 0.0, y = 0.0, along = 0.0, left = F64(step + 1)
-  for each_leg in legs {
-    east = F64(each_leg.to.x) - x
-    north = F64(each_leg.to.y) - y
-    length = east.hypot(north).round()
-    drive = max(1.0, (length * 576.0 / (F64(each_leg.kmh) * 10.0)).round())
-    part = min(1.0, left / drive)
-    (x, y, along) = (x + part * east, y + part * north, along + part * length)
-    left -= drive + F64(each_leg.stop_seconds) * 16.0
-    if left <= 0.0 { break }
+// Walks the legs in floats, with nothing rounded, and compares the timetable at the end of each.
+fn expect_true_timetable(legs: [Leg]) {
+  route = Route.new(at(0, 0), legs)
+  var from = at(0, 0), meters = 0.0, seconds = 0.0, allowance = 0.0
+  for index, each_leg in legs {
+    length = F64(each_leg.to.x - from.x).hypot(F64(each_leg.to.y - from.y))
+    drive = length / (F64(each_leg.kmh) / 3.6)
+    if drive < 1.0 / 16.0 { allowance += 1.0 / 16.0 }
+    arrives = seconds + drive
+    (from, meters, seconds) = (each_leg.to, meters + length, arrives + F64(each_leg.stop_seconds))
+
+    stretch = route.stretches[index]
+    for (steps, true_seconds) in [
+      (stretch.departs + stretch.drive, arrives),
+      (stretch.ends, seconds),
+    ] {
+      spot = route.spot_at(steps - 1)
+      expect spot.point == each_leg.to and (F64(spot.along) - meters).abs() <= 1.0
+      expect -0.125 <= F64(steps) / 16.0 - true_seconds <= 0.125 + allowance
+    }
   }
 
-  (x, y, along)
+  expect (F64(route.meters) - meters).abs() <= 1.0
 }
 
-test "a spot is the plain timetable's, rounded" (small: List<SmallLeg>, is_loop: Bool, pick: u16) {
-  legs = town_legs(small, is_loop)
-  route = Route.new(at(0, 0), legs)
-  for step in Int(pick) % 97..route.steps by 97 {
-    spot = route.spot_at(step)
-    (x, y, along) = plain_spot(legs, step)
-    expect (F64(spot.point.x) - x).abs() < 0.51 and (F64(spot.point.y) - y).abs() < 0.51
-    expect (F64(spot.along) - along).abs() < 0.51
+test "the timetable is true at the end of each leg" (small: List<SmallLeg>, is_loop: Bool) {
+  expect_true_timetable(town_legs(small, is_loop))
+}
+
+type FewMeters = Int where -6 <= it <= 6
+
+data ShortLeg { east: FewMeters, north: FewMeters, kmh: TownSpeed, has_stop: Bool }
+
+// Repeats a pattern, so that its rounding errors would add up.
+fn repeated(pattern: [ShortLeg], count: Size) -> List<Leg> {
+  var legs = List<Leg>(), to = at(0, 0)
+  for index in 0..count {
+    short = pattern[index % pattern.size]
+    to = at(to.x + short.east, to.y + short.north)
+    legs.push(Leg { to, kmh: short.kmh, stop_seconds: u16(short.has_stop) })
   }
+
+  legs
+}
+
+test "so it is after many short legs" (first: ShortLeg, others: List<ShortLeg>) {
+  expect_true_timetable(repeated([first] + others, 2000))
+}
+
+test "a spot is the right part of the way along its leg, rounded" (
+  small: List<SmallLeg>,
+  is_loop: Bool,
+  pick: u16,
+) {
+  route = Route.new(at(0, 0), town_legs(small, is_loop))
+  var from = Spot { point: at(0, 0), along: 0 }
+  for stretch in route.stretches {
+    to = route.spot_at(stretch.ends - 1)
+    for step in stretch.departs + Int(pick) % 97..stretch.ends by 97 {
+      spot = route.spot_at(step)
+      part = min(1.0, F64(step + 1 - stretch.departs) / F64(stretch.drive))
+      expect is_part_way(spot.point.x, part, from.point.x, to.point.x)
+      expect is_part_way(spot.point.y, part, from.point.y, to.point.y)
+      expect is_part_way(spot.along, part, from.along, to.along)
+    }
+
+    from = to
+  }
+}
+
+fn is_part_way(meters: Int, part: F64, from: Int, to: Int) -> Bool {
+  (F64(meters - from) - part * F64(to - from)).abs() < 0.51
 }
 
 const standing = Motion { east: 0, north: 0, seconds: 3 }
