@@ -14,6 +14,7 @@ None.
 8. A correction puts a bus on a detour only if no point of its route is within the tolerance, apart from rounding. At the edge of the tolerance, this wins over rule 6.
 9. A message with zeros added is never believed.
 10. A bus that missed the update of the format is never shown in the wrong place, since a depot refuses every message in the first format for its route.
+11. The timetable and `along` don't drift from the truth, however many legs a route has, apart from the limit for very quick legs in README.md.
 
 ## Other rules
 - A distance that's exactly the tolerance is within it.

@@ -55,7 +55,7 @@ fn main() {
 
 A `Place` has a `point`, and `along`, the meters from the route's start, which is none on a detour. The terms in the example are the defaults. A bus is stale once its newest message is older than `heartbeat_seconds + grace_seconds`.
 
-Each leg is rounded to a whole meter and to 1/16 s, and those errors add up, so use legs of 20 m or more where you can. With legs of 10 m, `along` can be 1.5% off in the demo's town, and a usual speed of 50 km/h is 4% slow. With legs of 2 m it's 15% fast, and the demo's day costs up to 7% more bytes. The tolerance holds all the same.
+Legs can be as short as a map has them. A route's true length is the sum of its legs' straight lines, and its true time is the sum of each one's length over its speed, and the stop times. At the end of every leg, `along` is within 1 m of the true length so far, as is the route's `meters`, and the timetable is within 1/8 s of the true time. The limit is that a leg takes at least 1/16 s. So each one that's driven in less, such as a repeated point or a meter at 60 km/h, can make the rest of the timetable up to 1/16 s later.
 
 Each message carries the predictor's whole state, so any one repairs a loss, and it's safe to send one again. Its last byte is a check that starts from `route.tag`, a hash of the route. Two routes share a tag once in 256 times, so see that yours differ if you rely on it to catch a mix-up. The radio has to deliver each message at its exact size, since one that's padded with zeros is refused. Messages aren't signed or encrypted. The format is at the top of core/wire.stet. It has changed once, so update the buses with the depot, which refuses messages in the first format.
 

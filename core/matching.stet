@@ -131,14 +131,14 @@ fn Stretch.project(self, position: Point) -> Int {
   ahead = (position.x - @from.x) * east + (position.y - @from.y) * north
   whole = east * east + north * north
   if ahead <= 0 { return @along }
-  if ahead >= whole { return @along + @length }
-  @along + Int((i128(ahead) * @length + whole / 2) / whole)
+  if ahead >= whole { return @along + @span }
+  @along + Int((i128(ahead) * @span + whole / 2) / whole)
 }
 
 // Returns the step at which the bus gets to a distance along the route, before any wait there.
 fn Stretch.step_at(self, along: Int) -> Step {
   if along == @along { return @departs }
-  @departs + max(0, divide_rounded((along - @along) * @drive, @length) - 1)
+  @departs + max(0, divide_rounded((along - @along) * @drive, @span) - 1)
 }
 
 // Returns how many meters of a motion were in the stretch's direction.

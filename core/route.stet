@@ -6,10 +6,11 @@ part matching, passes, rounding, truth
 
 import crc
 import ./box_tree { BoxTree, Search }
-import ./point { Meters, Point, are_close }
+import ./point { Meters, Point, are_close, billion }
 
 // The timetable counts in steps of 1/16 s, in which a bus covers about a meter or less.
 internal const steps_per_second = 16
+const nanoseconds_per_step = billion / steps_per_second
 
 // A message has 20 bits for a step, so a trip can take up to 18 hours.
 internal const max_steps = 1 << 20
@@ -45,6 +46,10 @@ type Stretch {
   from: Point,
   to: Point,
   along: Int,
+  // How much `along` grows. It makes up for the rounding of earlier legs, so it's no use as a
+  // length.
+  span: Meters,
+  // The straight line, to the nearest meter.
   length: Meters,
   departs: Step,
   drive: Int,
@@ -57,7 +62,7 @@ type Stretch {
   claim (@to.x - @from.x).abs() <= @length and (@to.y - @from.y).abs() <= @length
   claim never_overshoots(@east_rate, @drive, @to.x - @from.x)
   claim never_overshoots(@north_rate, @drive, @to.y - @from.y)
-  claim never_overshoots(@along_rate, @drive, @length)
+  claim never_overshoots(@along_rate, @drive, @span)
   claim nearly_reaches(@east_rate, @drive, @to.x - @from.x)
   claim nearly_reaches(@north_rate, @drive, @to.y - @from.y)
 
@@ -70,6 +75,12 @@ spec fn never_overshoots(rate: Int, steps: Int, meters: Int) -> Bool {
 spec fn nearly_reaches(rate: Int, steps: Int, meters: Int) -> Bool {
   (rate * steps - meters * (1 << fraction_bits)).abs() < steps
 }
+
+// What rounding to meters and steps has left over from the legs so far. The next leg takes it on,
+// so that the errors don't add up.
+type Carry { nanometers: Int = 0, nanoseconds: Int = 0 }
+  claim -billion <= 2 * @nanometers < billion
+  claim -nanoseconds_per_step <= 2 * @nanoseconds < nanoseconds_per_step
 
 pub type Route {
   pub readonly start: Point,
@@ -122,17 +133,17 @@ pub fn Route.new(start: Point, legs: [Leg]) -> Route fails BadRoute {
   if legs.is_empty() { fail :no_legs }
 
   var stretches = List<Stretch>(), stretch_by_second = List<u32>()
-  var from = start, meters = 0, steps = 0
+  var from = start, meters = 0, steps = 0, carry = Carry {}
   for index, leg in legs {
     invariant stretches.size == index and index <= steps <= max_steps and 0 <= meters <= steps << 27
     invariant are_in_sequence(stretches, steps)
 
-    stretch = Stretch.new(from, leg, meters, Step.of(steps) else fail :too_long)
+    stretch = Stretch.new(from, leg, meters, Step.of(steps) else fail :too_long, edit carry)
     if stretch.ends > max_steps { fail :too_long }
     stretches.push(stretch)
     stretch_by_second.grow_to(stretch.ends.ceil_div(steps_per_second), u32(index))
     from = leg.to
-    meters += stretch.length
+    meters += stretch.span
     steps = stretch.ends
   }
 
@@ -153,25 +164,35 @@ fn tag_of(start: Point, legs: [Leg]) -> u8 {
   u8.wrap(crc.crc32(0, bytes))
 }
 
-fn Stretch.new(from: Point, leg: Leg, along: Int, departs: Step) -> Stretch {
+fn Stretch.new(from: Point, leg: Leg, along: Int, departs: Step, edit carry: Carry) -> Stretch {
   require 0 <= along <= departs << 27
 
-  length = from.distance(leg.to)
+  nanometers = from.nanometers_to(leg.to)
 
   // 1 km/h is 10 m in 36 s. Even a leg of no length takes a step, so that each has its own time.
-  drive = max(1, divide_rounded(length * 36 * steps_per_second, Int(leg.kmh) * 10))
+  nanoseconds = max(nanoseconds_per_step, nanometers * 36 / (Int(leg.kmh) * 10))
+  span = round_carrying(nanometers, billion, edit carry.nanometers)
+  drive = round_carrying(nanoseconds, nanoseconds_per_step, edit carry.nanoseconds)
   Stretch {
     from,
     to: leg.to,
     along,
-    length,
+    span,
+    length: from.distance(leg.to),
     departs,
     drive,
     ends: departs + drive + Int(leg.stop_seconds) * steps_per_second,
     east_rate: (leg.to.x - from.x) * (1 << fraction_bits) / drive,
     north_rate: (leg.to.y - from.y) * (1 << fraction_bits) / drive,
-    along_rate: length * (1 << fraction_bits) / drive,
+    along_rate: span * (1 << fraction_bits) / drive,
   }
+}
+
+// Rounds an amount and a carry to whole units, and leaves what's over as the next carry.
+fn round_carrying(amount: Int, unit: Int, edit carry: Int) -> Int {
+  units = divide_rounded(amount + carry, unit)
+  carry += amount - units * unit
+  units
 }
 
 // Returns the step that comes some steps after another. A loop starts over, and any other route
@@ -220,7 +241,7 @@ fn Stretch.spot_at(self, step: Step) -> Spot {
   claim never panics
 
   driven = step + 1 - @departs
-  if driven >= @drive { return Spot { point: @to, along: @along + @length } }
+  if driven >= @drive { return Spot { point: @to, along: @along + @span } }
 
   x = @from.x + meters_covered(@east_rate, driven)
   y = @from.y + meters_covered(@north_rate, driven)

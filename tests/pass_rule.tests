@@ -117,18 +117,24 @@ test "so does one that's exactly the tolerance from the return lane" (
 
 // Returns where a bus is after it has driven some meters around a loop.
 fn point_at(corners: [Point], meters: Int) -> Point {
-  var left = meters
+  var left = F64(meters)
   loop {
     for index in 1..corners.size {
-      length = corners[index - 1].distance(corners[index])
+      (from, to) = (corners[index - 1], corners[index])
+      length = F64(to.x - from.x).hypot(F64(to.y - from.y))
       if left < length {
-        return between(corners[index - 1], corners[index], left, length)
+        return between(from, to, millimeters(left), millimeters(length))
       }
 
       left -= length
     }
+
+    // A lap counts as whole meters, as a route's `meters` does.
+    left = left.round()
   }
 }
+
+fn millimeters(meters: F64) -> Int { (meters * 1000.0).to_int() else panic("it's part of a leg") }
 
 // Loops that pass some places more than once.
 type Shape = street | lanes | slanted | narrow_fork | winding | figure_eight | same_way_twice

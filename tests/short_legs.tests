@@ -43,3 +43,19 @@ test "a slanted street has its true length" {
   _ = bus.observe(0, at(1500, 1000))
   expect bus.guess(0)?.along is some(along) and (along - 1803).abs() <= 2
 }
+
+// Each leg is 1.41 m long, and adds 1 or 2 m to `along`.
+test "a turn is followed anywhere on a street of diagonal legs" {
+  out = List.filled_by(500, index => at(index + 1, index + 1))
+  route = Route.new(at(0, 0), (out + out.reversed()[1..]).map(to => Leg { to, kmh: 36 }))
+  for turn in 200..240 {
+    var bus = Bus.new(route)
+    for now in 0..=40 {
+      _ = bus.observe(now, at(min(7 * now, turn), min(7 * now, turn)))
+    }
+
+    expect bus.observe(41, at(turn - 60, turn - 60))?.kind == :correction
+    expect bus.guess(41)?.along is some(along)
+      and (F64(along) - F64(1060 - turn) * 2.0.sqrt()).abs() <= 2.0
+  }
+}
