@@ -59,3 +59,18 @@ test "a turn is followed anywhere on a street of diagonal legs" {
       and (F64(along) - F64(1060 - turn) * 2.0.sqrt()).abs() <= 2.0
   }
 }
+
+test "a red light costs one correction to stop, and one to go, wherever it is" {
+  route = street(2)
+  for stops_at in 20..40 {
+    var bus = Bus.new(route), corrections = 0
+    _ = bus.observe(0, at(0, 0))
+    for now in 1..300 {
+      driven = if now < stops_at { now } else { max(stops_at, now - 40) }
+      message = bus.observe(now, at((125 * driven + 4) / 9, 0))
+      if message?.kind == :correction { corrections += 1 }
+    }
+
+    expect corrections == 2
+  }
+}
