@@ -84,6 +84,36 @@ test "each correction of a steady bus sets its pace, however the street is drawn
   }
 }
 
+type FewMeters = Int where -4 <= it <= 4
+
+// At these speeds, 3 s is far enough for positions in whole meters to show the pace.
+type RoadSpeed = u8 where 25 <= it <= 100
+
+test "so does one whose street has legs of no whole meters or steps" (
+  east: FewMeters,
+  north: FewMeters,
+  kmh: RoadSpeed,
+  first_leg: u8,
+  pace: Pace,
+) {
+  if east == 0 and north == 0 { return }
+
+  legs = List.filled_by(4000, index => Leg { to: at(east * (index + 1), north * (index + 1)), kmh })
+  var bus = Bus.new(Route.new(at(0, 0), legs))
+
+  // The timetable takes at least 1/16 s for each leg. The bus waits for 20 s before it sets off.
+  legs_per_second = min(16.0, F64(kmh) / 3.6 / F64(east).hypot(F64(north)))
+  for now in 0..80 {
+    driven = F64(first_leg) + legs_per_second * F64(pace * max(0, now - 20)) / 4.0
+    message = bus.observe(now, at(rounded(driven * F64(east)), rounded(driven * F64(north))))
+    if now >= 23 and message?.kind == :correction {
+      expect bus.anchor?.guess is some(:on_route(_, chosen)) and chosen == pace
+    }
+  }
+}
+
+fn rounded(meters: F64) -> Int { meters.round().to_int() else panic("it's on the street") }
+
 test "a guess that's exactly at the tolerance is good enough" {
   var bus = Bus.new(corner())
   _ = bus.observe(0, at(500, 500))
