@@ -140,7 +140,7 @@ fn Bus.better_guess(self, now: Tick, position: Point, failed: Guess?, track: Tra
   :on_route(found, pace_for(@route.percent_of_usual(found, motion) else 100))
 }
 
-fn pace_for(percent: Int) -> Pace { ((percent * usual_pace + 50) / 100).clamp(0, 7) }
+fn pace_for(percent: i128) -> Pace { Int(((percent * usual_pace + 50) / 100).clamp(0, 7)) }
 
 fn Bus.motion(self, now: Tick, position: Point) -> Motion {
   require if @last_tick() is some(last) { last <= now }

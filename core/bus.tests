@@ -89,7 +89,7 @@ type FewMeters = Int where -4 <= it <= 4
 // At these speeds, 3 s is far enough for positions in whole meters to show the pace.
 type RoadSpeed = u8 where 25 <= it <= 100
 
-test "so does one whose street has legs of no whole meters or steps" (
+test "a correction sets the pace where the legs aren't whole meters or steps" (
   east: FewMeters,
   north: FewMeters,
   kmh: RoadSpeed,

@@ -144,18 +144,23 @@ fn Stretch.step_at(self, along: Int) -> Step {
 // Returns how many meters of a motion were in the stretch's direction.
 fn Stretch.progress(self, motion: Motion) -> Int {
   if @length == 0 { return 0 }
-  ((@to.x - @from.x) * motion.east + (@to.y - @from.y) * motion.north) / @length
+  @dot(motion) / @length
+}
+
+fn Stretch.dot(self, motion: Motion) -> Int {
+  (@to.x - @from.x) * motion.east + (@to.y - @from.y) * motion.north
 }
 
 // Returns how fast a motion was, as a percentage of the usual speed at a step. It's none if the
 // bus has only just been seen, or the route goes nowhere.
-internal fn Route.percent_of_usual(self, step: Step, motion: Motion) -> Int? {
+internal fn Route.percent_of_usual(self, step: Step, motion: Motion) -> i128? {
   require step < @steps
 
   stretch = @stretches[@index_with_length(@index_at(step))]
-  usual = stretch.along_rate * steps_per_second
-  if motion.seconds == 0 or usual == 0 { return none }
-  stretch.progress(motion) * 100 * (1 << fraction_bits) / usual / motion.seconds
+  whole = stretch.from.squared_distance(stretch.to)
+  if motion.seconds == 0 or whole == 0 { return none }
+  usual_nanoseconds = i128(stretch.dot(motion)) * stretch.nanoseconds / whole
+  usual_nanoseconds * 100 / billion / motion.seconds
 }
 
 // A repeated point has no direction or speed. So the stretch that leads to it stands in for it, or

@@ -41,19 +41,20 @@ BadRoute is Shown {
 }
 
 // A leg, with its place in the timetable. The bus drives from `departs` for `drive` steps, and then
-// waits until `ends`. The rates are meters per step, so that a guess needs no division.
+// waits until `ends`. Meanwhile `along` grows by `span`. The rates are meters per step, so that a
+// guess needs no division.
 type Stretch {
   from: Point,
   to: Point,
   along: Int,
-  // How much `along` grows. It makes up for the rounding of earlier legs, so it's no use as a
-  // length.
   span: Meters,
-  // The straight line, to the nearest meter.
-  length: Meters,
   departs: Step,
   drive: Int,
   ends: Int,
+  // `span` and `drive` make up for the rounding of earlier legs, so angles and speeds go by the
+  // leg's own length and driving time.
+  length: Meters,
+  nanoseconds: Int,
   east_rate: Int,
   north_rate: Int,
   along_rate: Int,
@@ -178,10 +179,11 @@ fn Stretch.new(from: Point, leg: Leg, along: Int, departs: Step, edit carry: Car
     to: leg.to,
     along,
     span,
-    length: from.distance(leg.to),
     departs,
     drive,
     ends: departs + drive + Int(leg.stop_seconds) * steps_per_second,
+    length: from.distance(leg.to),
+    nanoseconds,
     east_rate: (leg.to.x - from.x) * (1 << fraction_bits) / drive,
     north_rate: (leg.to.y - from.y) * (1 << fraction_bits) / drive,
     along_rate: span * (1 << fraction_bits) / drive,
