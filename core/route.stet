@@ -138,9 +138,13 @@ pub fn Route.new(start: Point, legs: [Leg]) -> Route fails BadRoute {
   for index, leg in legs {
     invariant stretches.size == index and index <= steps <= max_steps and 0 <= meters <= steps << 27
     invariant are_in_sequence(stretches, steps)
+    invariant indexes_seconds(stretch_by_second, stretches, steps)
+    invariant carry.makes_up(truth(start, legs[..index]), from, meters, steps)
+    invariant every i, done in stretches { done.is_true_after(start, legs[..i + 1]) }
 
     stretch = Stretch.new(from, leg, meters, Step.of(steps) else fail :too_long, edit carry)
     if stretch.ends > max_steps { fail :too_long }
+    prove stretch.is_true_after(start, legs[..index + 1])
     stretches.push(stretch)
     stretch_by_second.grow_to(stretch.ends.ceil_div(steps_per_second), u32(index))
     from = leg.to
@@ -150,7 +154,22 @@ pub fn Route.new(start: Point, legs: [Leg]) -> Route fails BadRoute {
 
   tag = tag_of(start, legs)
   boxes = BoxTree.new(stretches.map(stretch => (stretch.from, stretch.to)))
-  Route { start, is_loop: from == start, meters, steps, tag, stretches, stretch_by_second, boxes }
+  route = Route {
+    start,
+    is_loop: from == start,
+    meters,
+    steps,
+    tag,
+    stretches,
+    stretch_by_second,
+    boxes,
+  }
+
+  prove every count in 1..=legs.size { route.is_true_after(legs[..count]) } by {
+    true_stretch_is_shown(route, legs[..count])
+  }
+
+  route
 }
 
 fn tag_of(start: Point, legs: [Leg]) -> u8 {

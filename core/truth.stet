@@ -19,7 +19,8 @@ spec fn Route.is_true_after(self, legs: [Leg]) -> Bool {
 
 spec fn Stretch.is_true_after(self, start: Point, legs: [Leg]) -> Bool {
   last = legs.last() else return false
-  end = @spot_at(max(@departs, min(@ends, max_steps) - 1))
+  if @ends > max_steps { return false }
+  end = @spot_at(@ends - 1)
   end.point == last.to
     and is_true_length(end.along, start, legs)
     and is_true_time(@ends, start, legs)
@@ -50,5 +51,25 @@ spec fn truth(start: Point, legs: [Leg]) -> Truth {
     nanometers: before.nanometers + length,
     nanoseconds: before.nanoseconds + time + last.stop_seconds * 1_000_000_000,
     quick_legs: before.quick_legs + if time < 62_500_000 { 1 } else { 0 },
+  }
+}
+
+// Whether a carry is all that's between a trip's rounded totals and the truth, apart from what its
+// quick legs add.
+spec fn Carry.makes_up(self, exact: Truth, end: Point, meters: Int, steps: Int) -> Bool {
+  late = steps * nanoseconds_per_step + @nanoseconds - exact.nanoseconds
+  end == exact.end
+    and meters * billion + @nanometers == exact.nanometers
+    and 0 <= late <= exact.quick_legs * nanoseconds_per_step
+}
+
+proof fn true_stretch_is_shown(route: Route, legs: [Leg]) {
+  require 1 <= legs.size <= route.stretches.size
+  require route.stretches[legs.size - 1].is_true_after(route.start, legs)
+  claim route.is_true_after(legs)
+
+  stretch = route.stretches[legs.size - 1]
+  prove every step in stretch.departs..stretch.ends { route.index_at(step) == legs.size - 1 } by {
+    stretch_has_its_steps(route, legs.size - 1, step)
   }
 }
