@@ -84,6 +84,19 @@ test "so it is after many short legs" (first: ShortLeg, others: List<ShortLeg>) 
   expect_true_timetable(repeated([first] + others, 2000))
 }
 
+// Each leg takes 1.48 steps, so this is nearly the longest trip that there can be.
+test "so it is after 700,000 of them" {
+  expect_true_timetable(
+    repeated([ShortLeg { east: 1, north: 1, kmh: 55, has_stop: false }], 700_000)
+  )
+}
+
+test "a quick leg takes a step, and the legs after it don't hurry to make that up" {
+  route = Route.new(at(0, 0), List.filled(160, leg(0, 0)) + [leg(100, 0)])
+  expect route.after(10).along == 0 and route.after(15).along == 50
+  expect route.steps == 20 * steps_per_second
+}
+
 test "a spot is the right part of the way along its leg, rounded" (
   small: List<SmallLeg>,
   is_loop: Bool,

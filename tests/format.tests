@@ -84,3 +84,17 @@ test "a message in the first format is refused, with or without a zero added" {
   expect tracker.receive(100, with_zeros([100, 0, 248, 39, 0, 97], each(0, 1))) fails :bad_check
   expect tracker.sighting(100) == :unheard
 }
+
+test "README.md's example sends and shows what it says" {
+  var bus = Bus.new(readme_route()), tracker = Tracker.new(readme_route())
+  var log = List<Text>()
+  for now in 0..=110 {
+    message = bus.observe(now, Point { x: 10 * min(now, 40), y: 0 }) else continue
+    log.push("{now} {message.kind} {message.bytes().size}")
+    _ = tracker.receive(now, message.bytes())
+  }
+
+  expect log == ["0 correction 6", "43 correction 6", "103 heartbeat 6"]
+  place = Place { point: Point { x: 400, y: 0 }, along: 400 }
+  expect tracker.sighting(110) == :live(place) and tracker.sighting(200) == :stale(place, 103)
+}
