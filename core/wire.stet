@@ -175,8 +175,8 @@ fn Packet.escaped(self, tag: u8) -> Packet {
 
   escaped = Packet { ..self, body: @body + top_bit(@body_size) }
   spec last = @body_size + 1
-  prove escaped.bytes()[..last] == @bytes()[..last] by { cases @body_size == 4 }
-  prove escaped.bytes()[last] == @bytes()[last] ^ 0x80 by { cases @body_size == 4 }
+  prove escaped.bytes()[..last] == @bytes()[..last]
+  prove escaped.bytes()[last] == @bytes()[last] ^ 0x80
   proof format.top_bit_changes_remainder(crc8(tag, @bytes()[..last]), @bytes()[last])
   escaped
 }
