@@ -36,4 +36,5 @@ None.
 - A message that's stamped later than the depot's clock is refused, and can be offered again at a later tick. So the depot's clock mustn't run behind the buses'.
 - A stamp has 16 bits. A message that's 9 to 18 hours late is refused, but one that's later still can be taken for a newer one, despite rule 5. The radio has to drop those.
 - The check has 8 bits. About 1 in 256 messages with damage to several bytes passes it, and is believed, despite rule 5.
+- The check of a message in the first format is right for 1 of the 255 other tags. So a bus that missed the update and also has the wrong route can be believed, about as often as two routes share a tag.
 - If the depot's clock is set back to before a bus's newest message, the bus is stale until the clock catches up. If that's more than `heartbeat_seconds + grace_seconds` away, the next message is believed even if it's older, despite rule 5, since the bus may have restarted on the new clock.

@@ -57,7 +57,7 @@ A `Place` has a `point`, and `along`, the meters from the route's start, which i
 
 Legs can be as short as a map has them. A route's true length is the sum of its legs' straight lines, and its true time is the sum of each one's length over its speed, and the stop times. At the end of every leg, `along` is within 1 m of the true length so far, as is the route's `meters`, and the timetable is within 1/8 s of the true time. The limit is that a leg takes at least 1/16 s. So each one that's driven in less, such as a repeated point or a meter at 60 km/h, can make the rest of the timetable up to 1/16 s later.
 
-Each message carries the predictor's whole state, so any one repairs a loss, and it's safe to send one again. Its last byte is a check that starts from `route.tag`, a hash of the route. Two routes share a tag once in 256 times, so see that yours differ if you rely on it to catch a mix-up. The radio has to deliver each message at its exact size, since one that's padded with zeros is refused. Messages aren't signed or encrypted. The format is at the top of core/wire.stet. It has changed once, so update the buses with the depot, which refuses messages in the first format.
+Each message carries the predictor's whole state, so any one repairs a loss, and it's safe to send one again. Its last byte is a check that starts from `route.tag`, a hash of the route. Two routes share a tag once in 256 times, so see that yours differ if you rely on it to catch a mix-up. The radio has to deliver each message at its exact size, since one that's padded with zeros is refused. Messages aren't signed or encrypted. The format is at the top of core/wire.stet. It has changed once, so update the buses with the depot, which refuses a message in the first format as `:bad_check`.
 
 `stet run demo/main.stet` runs a day on three lines, with rush hours, a detour and a dead radio.
 
@@ -76,11 +76,11 @@ Its limits are:
 - No message is sent just to change the pass. So between corrections, the guess can round a turn ahead of the bus, for as long as its point is within tolerance.
 
 ## What's proved
-These hold for every route, terms and position. The laws about both sides are in core/proved.stet.
+These hold for every route, terms and position. The laws about both sides are in core/proved.stet, and a route's true length and time are in core/truth.stet.
 - If each message arrives in the tick that it's sent, then at every tick that the bus observes, the depot shows it as live, exactly at the bus's own guess, and within tolerance. At any other tick, a bus that's shown as live is still at its own guess.
 - Whatever was lost before, the bus's latest message puts the two predictors in the same state, even if it's 9 hours late.
 - After the first message, a correction is sent exactly when the guess is too far off. Otherwise only a heartbeat is sent, exactly when it's due, and it changes no later guess.
-- A correction never puts a bus on a detour if any point of the timetable is within the tolerance with 2 m to spare, whatever pass it was on. The timetable has a point for each 1/16 s of the trip, so they're about a meter apart at 60 km/h, and more on a faster leg. A bus that's back from a detour keeps its plain coordinates until it needs a correction.
+- A correction never puts a bus on a detour if any point of the timetable is within the tolerance with 2 m to spare, whatever pass it was on. The timetable has a point for each 1/16 s of the trip, so they're about a meter apart at 60 km/h, or up to twice that on a very short leg, and more on a faster one. A bus that's back from a detour keeps its plain coordinates until it needs a correction.
 - A bus is stale exactly when the newest message that the depot has is overdue. If the depot's clock is set back to before that message, the bus is stale too.
 - An older message never replaces a newer one, unless the depot's clock has been set back by more than `heartbeat_seconds + grace_seconds`. A refused message changes nothing.
 - A dead radio never looks alive. Once the heartbeat after its last message is overdue, the bus isn't shown as live, whichever of its messages arrive, however often and in whatever order. This covers messages that are up to 18 hours late.
@@ -88,6 +88,7 @@ These hold for every route, terms and position. The laws about both sides are in
 - Every byte of a message, including its check, is as the format says, in the shortest form that fits. Any bytes that the depot accepts have the right check, and are read as the format says. core/format.stet states the format apart from the code.
 - A message is refused if any one byte is changed, if any number of zeros is added at its end, or if it's for a route with another tag.
 - A depot refuses every message in the package's first format for its route, with or without zeros added.
+- At the end of every leg, the timetable has the bus at that leg's point for its whole stop, with `along` within 1 m of the true length so far. It's within 1/8 s of the true time, and may be 1/16 s later for each leg that's driven in less than that. The route's `meters` is within 1 m too.
 - `Route.new`, `observe`, `guess`, `receive` and `sighting` never panic, whatever bytes arrive. `observe`, `receive` and `sighting` never allocate, and the last two always finish.
 
 The proofs stop here:
@@ -95,7 +96,7 @@ The proofs stop here:
 - They take the timetable's points as the route, and say nothing of which pass a bus is shown on.
 
 ## What's only tested
-- That the timetable follows the speeds and stop times, against a plain version in floats that rounds each leg in the same way. `along`, and which routes `Route.new` refuses, are also only tested.
+- That the timetable moves evenly between the ends of a leg, and which routes `Route.new` refuses.
 - The rule for passes, against a plain model of it, on generated drives with waits, drift, gaps, sidesteps and dead ends, and on whole days with 3 m of GPS noise. Its finer points in NOTES.md have examples.
 - That the 2 m for a detour also holds from the legs' own straight lines, on tangled routes at up to 60 km/h.
 - That the bus picks the right leg and pace. A poor choice would cost bytes or give a wrong `along`, but the point would still be within tolerance.
