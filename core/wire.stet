@@ -6,8 +6,8 @@
 //                      4: off it. Meters east and north of its start, each plus 2^14 in 15 bits
 //                      7: far off it. x and y, each plus 2^25 in 26 bits
 //                    Bits that are left over are 0.
-//   1 byte           a CRC-8 (polynomial 0x07) of the bytes before it, starting from the route's tag,
-//                    with its bits inverted
+//   1 byte           a CRC-8 (polynomial 0x07) of the bytes before it, starting from the route's
+//                    tag, with its bits inverted
 //
 // The first format didn't invert the check, so all its messages are refused. Their steps mean other
 // places.
