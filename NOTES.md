@@ -1,7 +1,8 @@
 # Notes
 
 ## Open questions about the spec
-None.
+1. Has a bus been stale if its next message is sent in the very tick that it goes stale, which is 71 s after the last by the default terms? It's taken that it has, since that message is overdue. So if it's at a stop, it's leaving now.
+2. Should a wait start again after a whole lap with no message? On a loop with one stop, a bus can get round ahead of its guess, and its very next message then puts it at the stop that it was last at. The rule for a guess that drives on is followed as written, so the wait doesn't start again.
 
 ## Rules that must always hold
 1. While messages arrive, the depot shows my bus within the tolerance of where it is, at every tick, on its route or off it.
@@ -15,6 +16,10 @@ None.
 9. A message with zeros added is never believed.
 10. A bus that missed the update of the format is never shown in the wrong place, since a depot refuses every message in the first format for its route.
 11. The timetable and `along` don't drift from the truth, however many legs a route has, apart from the limit for very quick legs in README.md.
+12. Only a bus that's live and on its route is ever given a time.
+13. While messages arrive, the bus and the depot give exactly the same forecasts, however often or seldom either is asked.
+14. No forecast's time is in the past, and a stop is never due before one that the bus will reach sooner.
+15. A forecast stays quick on the largest route and after the longest silence.
 
 ## Other rules
 - A distance that's exactly the tolerance is within it.
@@ -38,3 +43,10 @@ None.
 - The check has 8 bits. About 1 in 256 messages with damage to several bytes passes it, and is believed, despite rule 5.
 - The check of a message in the first format is right for 1 of the 255 other tags. So a bus that missed the update and also has the wrong route can be believed, about as often as two routes share a tag.
 - If the depot's clock is set back to before a bus's newest message, the bus is stale until the clock catches up. If that's more than `heartbeat_seconds + grace_seconds` away, the next message is believed even if it's older, despite rule 5, since the bus may have restarted on the new clock.
+- A message replaces the old guess in the tick that it's sent, so the old guess reaches no stop in that tick.
+- The stop that a bus was last at may be one that only its guess reached. A stop that the guess passes between two ticks doesn't count, and nor does leaving a stop and getting round to it again between two ticks.
+- A heartbeat counts as "the very next message". So if one shows the bus away from its stop, a correction that puts it back starts its wait again. So does coming back from a detour.
+- For a wait, whether a bus has been stale goes by when its messages were sent. One that only looked stale while a message was on its way hasn't been. One whose older message is believed after the clock is set back has.
+- If two different messages have the same tick, as when a bus restarts, the second to arrive counts as the next message.
+- Of several stops with the same `along`, a bus is only ever at the first. On a loop, the start and the end have the same `along` for this.
+- A bus at the end of a route that isn't a loop stays at that stop for as long as it's live.
