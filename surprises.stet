@@ -17,6 +17,7 @@ pub type Point = point.Point
 
 pub type Speed = route.Speed
 pub type Leg = route.Leg
+pub type Stop = route.Stop
 pub type Route = route.Route
 pub type BadRoute = route.BadRoute
 

@@ -2,7 +2,7 @@
 // moment of a trip.
 //
 // The bus and the depot must get the same answers on any machine, so there are only integers here.
-part matching, passes, rounding, truth
+part matching, passes, rounding, stops, truth
 
 import crc
 import ./box_tree { BoxTree, Search }
@@ -90,6 +90,8 @@ pub type Route {
   internal readonly steps: Int,
   // A hash of the start and the legs. A depot refuses the messages of a route with another tag.
   pub readonly tag: u8,
+  // A stop's number is its place in this list.
+  pub readonly stops: List<Stop>,
   stretches: List<Stretch>,
   // For each second of the trip, the stretch that the bus is on as that second begins.
   stretch_by_second: List<u32>,
@@ -154,12 +156,14 @@ pub fn Route.new(start: Point, legs: [Leg]) -> Route fails BadRoute {
 
   tag = tag_of(start, legs)
   boxes = BoxTree.new(stretches.map(stretch => (stretch.from, stretch.to)))
+  is_loop = from == start
   route = Route {
     start,
-    is_loop: from == start,
+    is_loop,
     meters,
     steps,
     tag,
+    stops: stops_of(stretches, is_loop),
     stretches,
     stretch_by_second,
     boxes,

@@ -16,6 +16,16 @@ pub fn square() -> Route {
   Route.new(at(0, 0), [leg(1000, 0), leg(1000, 1000, 20), leg(0, 1000), leg(0, 0)])
 }
 
+// README.md's route. It's the corner, with the second leg at 30 km/h.
+pub fn route_a() -> Route {
+  Route.new(at(0, 0), [leg(1000, 0, 20), Leg { to: at(1000, 500), kmh: 30 }])
+}
+
+// A loop that goes 1 km east and back, and serves the stop in the middle both ways.
+pub fn route_b() -> Route {
+  Route.new(at(0, 0), [leg(500, 0, 20), leg(1000, 0, 120), leg(500, 0, 20), leg(0, 0, 60)])
+}
+
 // A leg that's small enough for generated routes to cross and overlap themselves.
 pub data SmallLeg { x: i8, y: i8, kmh: TownSpeed, stop_seconds: u8 }
 
