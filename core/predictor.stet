@@ -56,6 +56,17 @@ internal fn Anchor.predict(self, route: Route, now: Tick) -> Guess {
   }
 }
 
+// Returns the first tick, from the anchor's on, since which the guess hasn't started a loop over.
+internal fn Anchor.trip_started(self, route: Route, now: Tick) -> Tick {
+  require @tick <= now
+
+  if route.is_loop and @predict(route, now) is :on_route(step, pace) and pace > 0 {
+    return max(@tick, now - step / (pace * (steps_per_second / usual_pace)))
+  }
+
+  @tick
+}
+
 // Anchoring a guess again at a later tick, as a heartbeat does, changes nothing that follows.
 internal proof fn same_from_later_anchor(route: Route, first: Anchor, middle: Tick, now: Tick) {
   require first.tick <= middle <= now

@@ -53,3 +53,13 @@ fn Route.meters_from_stop(self, number: Size, along: Int) -> Int {
   apart = (along - @stops[number].along).abs()
   if @is_loop { min(apart, @meters - apart) } else { apart }
 }
+
+// An unbroken piece of a trip, in which a bus is at one stop, or has the same number of stops
+// behind it. A stop that's also within reach across a loop's start has a second zone there.
+internal type Zone = at(Size) | across_start(Size) | between(Size)
+
+internal fn Route.zone_at(self, along: Int, tolerance: Meters) -> Zone {
+  number = @stop_at(along, tolerance) else return :between(@stops_before(along))
+  is_direct = @meters_from_stop(number, along) == (along - @stops[number].along).abs()
+  if is_direct { :at(number) } else { :across_start(number) }
+}

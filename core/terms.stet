@@ -12,3 +12,5 @@ pub data Terms {
   // gap between two of the bus's positions.
   grace_seconds: u32 = 10,
 }
+
+internal fn Terms.longest_silence(self) -> Int { Int(@heartbeat_seconds) + @grace_seconds }

@@ -60,7 +60,7 @@ pub fn Tracker.receive(edit self, now: Tick, bytes: [u8]) -> Receipt fails Refus
 
   // An anchor that's after `now` dates from before the depot's clock was set back. Keeping it
   // shuts out every message until the clock catches up, so it's dropped if that would take long.
-  if @anchor is some(held) and report.anchor.tick < held.tick <= now + @longest_silence() {
+  if @anchor is some(held) and report.anchor.tick < held.tick <= now + @terms.longest_silence() {
     return :outdated
   }
 
@@ -95,11 +95,9 @@ pub fn Tracker.sighting(self, now: Tick) -> Sighting {
   anchor = @anchor else return :unheard
 
   // Silence is counted from when the message was sent, so a late one can't revive a dead radio.
-  if 0 <= now - anchor.tick <= @longest_silence() {
+  if 0 <= now - anchor.tick <= @terms.longest_silence() {
     :live(anchor.predict(@route, now).place(@route))
   } else {
     :stale(anchor.guess.place(@route), anchor.tick)
   }
 }
-
-fn Tracker.longest_silence(self) -> Int { Int(@terms.heartbeat_seconds) + @terms.grace_seconds }

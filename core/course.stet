@@ -1,0 +1,90 @@
+// When a bus reaches its stops, and how long it waits at them.
+//
+// This only depends on the messages, so the bus and the depot work it out alike, and asking changes
+// nothing. A silence can last for billions of ticks, so they're searched and not replayed.
+import ./predictor { Anchor, Tick }
+import ./route { Route, Step, Zone }
+import ./terms { Terms }
+
+// What a bus's newest message implies for the ticks from then on.
+internal data Course {
+  route: read Route,
+  terms: Terms,
+  anchor: Anchor,
+  // If the message put the bus at a stop, this is when its wait there is over, which may be in the
+  // past. It's all that has to be remembered of earlier messages.
+  wait_ends: Int,
+}
+
+// A message is news from the tick that it's sent, until the next is overdue.
+internal fn Course.is_live(self, now: Tick) -> Bool {
+  0 <= now - @anchor.tick <= @terms.longest_silence()
+}
+
+// Returns the step that the bus is shown at, or none on a detour.
+internal fn Course.step_at(self, now: Tick) -> Step? {
+  if @anchor.predict(@route, now) is :on_route(step, _) { step } else { none }
+}
+
+internal fn Course.stop_at(self, now: Tick) -> Size? {
+  @route.stop_at(@route.spot_at(try @step_at(now)).along, @terms.tolerance)
+}
+
+fn Course.zone_at(self, now: Tick) -> Zone? {
+  @route.zone_at(@route.spot_at(try @step_at(now)).along, @terms.tolerance)
+}
+
+// Returns when the wait is over for a bus that's at a stop at this tick.
+internal fn Course.wait_ends_at(self, now: Tick, stop: Size) -> Int {
+  reached = @there_since(now)
+  if reached == @anchor.tick { @wait_ends } else { reached + @route.stops[stop].stop_seconds }
+}
+
+// Returns the `wait_ends` that goes with the next message.
+internal fn Course.wait_ends_for(self, next: Anchor) -> Int {
+  along = next.guess.place(@route).along else return next.tick
+  stop = @route.stop_at(along, @terms.tolerance) else return next.tick
+
+  // A bus that has been stale may have waited already.
+  if not @is_live(next.tick) { return next.tick }
+
+  // The next message takes over in its own tick. A repeat has this one's, and so keeps its wait.
+  if @last_at_stop(max(next.tick - 1, @anchor.tick)) is some(tick) and @stop_at(tick) == stop {
+    return @wait_ends_at(tick, stop)
+  }
+
+  next.tick + @route.stops[stop].stop_seconds
+}
+
+// Returns the last tick, from the message's up to this one, at which the bus was at any stop.
+fn Course.last_at_stop(self, now: Tick) -> Tick? {
+  if @stop_at(now) is not none { return now }
+  left = @there_since(now)
+  if left > @anchor.tick { left - 1 } else { none }
+}
+
+// Returns the first tick, from the message's on, since which `stop_at` has been what it is now.
+fn Course.there_since(self, now: Tick) -> Tick {
+  stop = @stop_at(now)
+  var first = @in_zone_since(now)
+  while first > @anchor.tick and @stop_at(first - 1) == stop {
+    // A loop's guess repeats itself after as many ticks as it has steps, which is at most 28 laps.
+    if @route.is_loop and now - first >= @route.steps { return @anchor.tick }
+    first = @in_zone_since(first - 1)
+  }
+
+  first
+}
+
+// Returns the first tick of this trip, from the message's on, at which the bus was in its zone.
+fn Course.in_zone_since(self, now: Tick) -> Tick {
+  zone = @zone_at(now)
+  var outside = @anchor.trip_started(@route, now), inside = now
+  if @zone_at(outside) == zone { return outside }
+  while inside - outside > 1 {
+    middle = (outside + inside) / 2
+    if @zone_at(middle) == zone { inside = middle } else { outside = middle }
+  }
+
+  inside
+}
