@@ -4,6 +4,7 @@
 pub module
 
 import ./core/bus
+import ./core/forecast
 import ./core/point
 import ./core/predictor
 import ./core/route
@@ -37,3 +38,6 @@ pub type OutOfOrder = bus.OutOfOrder
 pub type Tracker = tracker.Tracker
 pub type Receipt = tracker.Receipt
 pub type Sighting = tracker.Sighting
+
+pub type Forecast = forecast.Forecast
+pub type NoSuchStop = forecast.NoSuchStop

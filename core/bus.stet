@@ -1,4 +1,6 @@
 // The bus's side, which decides when the depot has to be told something.
+import ./course { Course }
+import ./forecast { Forecast, NoSuchStop, checked_stop, forecast_for }
 import ./point { Point, are_close }
 import ./predictor { Anchor, Guess, Pace, Place, Tick, usual_pace }
 import ./route { Motion, Route, Track }
@@ -15,6 +17,8 @@ pub type Bus {
   pub readonly terms: Terms,
   // What the last message said.
   internal readonly anchor: Anchor? = none,
+  // When the wait is over, if that message put the bus at a stop.
+  internal readonly wait_ends: Int = 0,
   // The latest positions, newest first.
   trail: [Fix; trail_size]? = none,
   // The pass that the bus is driving. During a detour, it's the one that it left.
@@ -88,6 +92,7 @@ pub fn Bus.observe(edit self, now: Tick, position: Point) -> Message? fails OutO
 
   @trail = extended(@trail, Fix { tick: now, position })
   needed = Report { kind: try kind, anchor: Anchor { tick: now, guess } }
+  @wait_ends = @course()?.wait_ends_for(needed.anchor) else now
   @anchor = needed.anchor
   wire.encode(@route, needed)
 }
@@ -100,6 +105,16 @@ pub fn Bus.guess(self, now: Tick) -> Place? {
   anchor = try @anchor
   if now < anchor.tick { return none }
   anchor.predict(@route, now).place(@route)
+}
+
+// Returns what the depot forecasts for the stop with this number, if it has had every message.
+pub fn Bus.forecast(self, now: Tick, stop: Int) -> Forecast fails NoSuchStop {
+  number = checked_stop(@route, stop)
+  forecast_for(@course() else return :unheard, now, number)
+}
+
+fn Bus.course(self) -> Course? {
+  Course { route: @route, terms: @terms, anchor: try @anchor, wait_ends: @wait_ends }
 }
 
 internal fn Bus.last_tick(self) -> Tick? { (try @trail)[0].tick }

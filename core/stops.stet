@@ -54,6 +54,14 @@ fn Route.meters_from_stop(self, number: Size, along: Int) -> Int {
   if @is_loop { min(apart, @meters - apart) } else { apart }
 }
 
+// Returns the timetable's time from a step to a stop, rounded up, or none if it won't come again.
+internal fn Route.seconds_to_stop(self, step: Step, number: Size) -> Int? {
+  ahead = @stops[number].arrives - step
+  if ahead <= 0 and not @is_loop { return none }
+  steps = if ahead > 0 { ahead } else { ahead + @steps }
+  steps.ceil_div(steps_per_second)
+}
+
 // An unbroken piece of a trip, in which a bus is at one stop, or has the same number of stops
 // behind it. A stop that's also within reach across a loop's start has a second zone there.
 internal type Zone = at(Size) | across_start(Size) | between(Size)

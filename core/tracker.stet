@@ -1,4 +1,6 @@
 // The depot's side. It keeps a Tracker for each bus.
+import ./course { Course }
+import ./forecast { Forecast, NoSuchStop, checked_stop, forecast_for }
 import ./predictor { Anchor, Place, Tick }
 import ./route { Route }
 import ./terms { Terms }
@@ -9,6 +11,8 @@ pub type Tracker {
   pub readonly terms: Terms,
   // What the newest message said.
   internal readonly anchor: Anchor? = none,
+  // When the wait is over, if that message put the bus at a stop.
+  internal readonly wait_ends: Int = 0,
 }
   claim if @anchor is some(anchor) { anchor.guess.fits(@route) }
 
@@ -64,6 +68,7 @@ pub fn Tracker.receive(edit self, now: Tick, bytes: [u8]) -> Receipt fails Refus
     return :outdated
   }
 
+  @wait_ends = @course()?.wait_ends_for(report.anchor) else report.anchor.tick
   @anchor = report.anchor
   match report.kind {
     :correction => :correction
@@ -100,4 +105,14 @@ pub fn Tracker.sighting(self, now: Tick) -> Sighting {
   } else {
     :stale(anchor.guess.place(@route), anchor.tick)
   }
+}
+
+// Returns when the bus will be at the stop with this number. It needn't be called at every tick.
+pub fn Tracker.forecast(self, now: Tick, stop: Int) -> Forecast fails NoSuchStop {
+  number = checked_stop(@route, stop)
+  forecast_for(@course() else return :unheard, now, number)
+}
+
+fn Tracker.course(self) -> Course? {
+  Course { route: @route, terms: @terms, anchor: try @anchor, wait_ends: @wait_ends }
 }
