@@ -3,6 +3,7 @@
 
 pub module
 
+import ./core/boards
 import ./core/bus
 import ./core/forecast
 import ./core/point
@@ -41,3 +42,12 @@ pub type Sighting = tracker.Sighting
 
 pub type Forecast = forecast.Forecast
 pub type NoSuchStop = forecast.NoSuchStop
+
+pub type Row = boards.Row
+
+// Returns a row for each bus and each stop of its route that's within the radius of a point, unless
+// the bus is unheard or has passed it. Those at the stop come first and then those that are due,
+// each by their tick, and the rest come last.
+pub fn board(trackers: [Tracker], now: Tick, center: Point, radius: Meters) -> List<Row> {
+  boards.board(trackers, now, center, radius)
+}

@@ -113,6 +113,6 @@ pub fn Tracker.forecast(self, now: Tick, stop: Int) -> Forecast fails NoSuchStop
   forecast_for(@course() else return :unheard, now, number)
 }
 
-fn Tracker.course(self) -> Course? {
+internal fn Tracker.course(self) -> Course? {
   Course { route: @route, terms: @terms, anchor: try @anchor, wait_ends: @wait_ends }
 }
