@@ -1,16 +1,28 @@
 // A day in a town with three bus lines. There are roadworks at noon, and one radio fails for ten
-// minutes. It prints what the depot sees change, and then what the day cost.
-import surprises { Bus, Sighting, Tracker }
+// minutes. It prints what the depot sees change, a board for the stop that the lines share, and
+// then what the day cost.
+import surprises { Bus, Forecast, Sighting, Tracker }
 import ./town { Driver, Line, hour }
 
 const day_starts = 6 * hour
 const day_ends = 22 * hour
+const board_time = 15 * hour + 300
 
 data Totals { corrections: Int = 0, heartbeats: Int = 0, bytes: Int = 0, worst_error: Int = 0 }
 
 fn main() {
-  var rows = List<Text>()
-  for seed, line in town.lines() { rows.push(run_day(line, seed).row(line.name)) }
+  lines = town.lines()
+  var rows = List<Text>(), trackers = List<Tracker>()
+  for seed, line in lines {
+    (totals, tracker) = run_day(line, seed)
+    rows.push(totals.row(line.name))
+    trackers.push(tracker)
+  }
+
+  Console.print("\nThe board at the depot's stop, at {clock(board_time)}")
+  for row in surprises.board(trackers, board_time, town.depot, 0) {
+    Console.print("{lines[row.bus].name.pad_end(9)} {announce(row.forecast)}")
+  }
 
   Console.print("\nline      corrections  heartbeats   bytes  worst error")
   for row in rows { Console.print(row) }
@@ -18,10 +30,12 @@ fn main() {
   Console.print("Sending coordinates every second would take {plain_bytes} bytes for each bus.")
 }
 
-fn run_day(line: Line, seed: Int) -> Totals {
+// Returns what the day cost, and the line's tracker as it was at the time of the board.
+fn run_day(line: Line, seed: Int) -> (Totals, Tracker) {
   var driver = Driver.new(line, seed), totals = Totals {}, shown = "", is_up_to_date = false
   var bus = Bus.new(line.route())          // This is on the bus,
   var tracker = Tracker.new(line.route())  // and this is at the depot.
+  var for_board = tracker
   for now in day_starts..day_ends {
     position = driver.tick(now)
     if bus.observe(now, position) is some(message) {
@@ -30,6 +44,7 @@ fn run_day(line: Line, seed: Int) -> Totals {
       if is_up_to_date { _ = tracker.receive(now, message.bytes()) }
     }
 
+    if now == board_time { for_board = tracker }
     sighting = tracker.sighting(now)
     if is_up_to_date and sighting is :live(place) {
       totals.worst_error = max(totals.worst_error, place.point.distance(position))
@@ -43,7 +58,7 @@ fn run_day(line: Line, seed: Int) -> Totals {
     shown = status
   }
 
-  totals
+  (totals, for_board)
 }
 
 fn describe(sighting: Sighting) -> Text {
@@ -52,6 +67,16 @@ fn describe(sighting: Sighting) -> Text {
     :live(place) => if place.along is none { "on a detour" } else { "on its route" }
     :stale(place, tick) =>
       "stale: last heard at {clock(tick)}, near {place.point.x}, {place.point.y}"
+  }
+}
+
+fn announce(forecast: Forecast) -> Text {
+  match forecast {
+    :at_stop(tick) => "here, and leaving at {clock(tick)}"
+    :due(tick) => "due at {clock(tick)}"
+    :on_detour => "diverted"
+    :stale | :unheard => "no signal"
+    :passed => "gone"
   }
 }
 

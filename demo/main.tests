@@ -9,11 +9,18 @@ test "the demo shows the detour and the dead radio" {
   expect printed.count("Harbor    stale") == 1 and printed.count("stale") == 1
 }
 
+test "the demo prints a board for the stop that the lines share" {
+  var stdout = FakeStdout.new()
+  _ = with Console = edit stdout, Log = FakeLog.new() { main() }
+  rows = "Hospital  due at 15:05:41\nRing      due at 15:15:13\nHarbor    no signal\n"
+  expect stdout.out.utf8_lossy().contains("stop, at 15:05:00\n{rows}\n")
+}
+
 // The rules would hold even if every guess were poor, so this watches what they cost.
 test "a day's messages stay within tolerance, and under 14 KB" {
   var stdout = FakeStdout.new()
   for seed, line in town.lines() {
-    totals = with Console = edit stdout { run_day(line, seed) }
+    (totals, _) = with Console = edit stdout { run_day(line, seed) }
     expect totals.worst_error <= 30 and totals.bytes < 14_000
   }
 }
