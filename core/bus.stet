@@ -1,5 +1,5 @@
 // The bus's side, which decides when the depot has to be told something.
-import ./course { Course }
+import ./course { Course, WaitEnd }
 import ./forecast { Forecast, NoSuchStop, checked_stop, forecast_for }
 import ./point { Point, are_close }
 import ./predictor { Anchor, Guess, Pace, Place, Tick, usual_pace }
@@ -18,7 +18,7 @@ pub type Bus {
   // What the last message said.
   internal readonly anchor: Anchor? = none,
   // When the wait is over, if that message put the bus at a stop.
-  internal readonly wait_ends: Int = 0,
+  internal readonly wait_ends: WaitEnd = 0,
   // The latest positions, newest first.
   trail: [Fix; trail_size]? = none,
   // The pass that the bus is driving. During a detour, it's the one that it left.
@@ -109,6 +109,10 @@ pub fn Bus.guess(self, now: Tick) -> Place? {
 
 // Returns what the depot forecasts for the stop with this number, if it has had every message.
 pub fn Bus.forecast(self, now: Tick, stop: Int) -> Forecast fails NoSuchStop {
+  claim never panics
+  claim never allocates
+  claim terminates
+
   number = checked_stop(@route, stop)
   forecast_for(@course() else return :unheard, now, number)
 }

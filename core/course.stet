@@ -6,6 +6,9 @@ import ./predictor { Anchor, Tick }
 import ./route { Route, Step, Zone }
 import ./terms { Terms }
 
+// A tick, with up to a stop time added.
+internal type WaitEnd = Int where 0 <= it < (1 << 48) + (1 << 16)
+
 // What a bus's newest message implies for the ticks from then on.
 internal data Course {
   route: read Route,
@@ -13,7 +16,7 @@ internal data Course {
   anchor: Anchor,
   // If the message put the bus at a stop, this is when its wait there is over, which may be in the
   // past. It's all that has to be remembered of earlier messages.
-  wait_ends: Int,
+  wait_ends: WaitEnd,
 }
 
 // A message is news from the tick that it's sent, until the next is overdue.
@@ -23,25 +26,39 @@ internal fn Course.is_live(self, now: Tick) -> Bool {
 
 // Returns the step that the bus is shown at, or none on a detour.
 internal fn Course.step_at(self, now: Tick) -> Step? {
+  require @anchor.tick <= now
+
   if @anchor.predict(@route, now) is :on_route(step, _) { step } else { none }
 }
 
 internal fn Course.stop_at(self, now: Tick) -> Size? {
+  require @anchor.tick <= now
+  claim if result is some(stop) { stop < @route.stops.size }
+  claim never panics
+
   @route.stop_at(@route.spot_at(try @step_at(now)).along, @terms.tolerance)
 }
 
 fn Course.zone_at(self, now: Tick) -> Zone? {
+  require @anchor.tick <= now
+  claim never panics
+
   @route.zone_at(@route.spot_at(try @step_at(now)).along, @terms.tolerance)
 }
 
 // Returns when the wait is over for a bus that's at a stop at this tick.
-internal fn Course.wait_ends_at(self, now: Tick, stop: Size) -> Int {
+internal fn Course.wait_ends_at(self, now: Tick, stop: Size) -> WaitEnd {
+  require @anchor.tick <= now, stop < @route.stops.size
+
   reached = @there_since(now)
   if reached == @anchor.tick { @wait_ends } else { reached + @route.stops[stop].stop_seconds }
 }
 
 // Returns the `wait_ends` that goes with the next message.
-internal fn Course.wait_ends_for(self, next: Anchor) -> Int {
+internal fn Course.wait_ends_for(self, next: Anchor) -> WaitEnd {
+  require next.guess.fits(@route)
+  claim never panics
+
   along = next.guess.place(@route).along else return next.tick
   stop = @route.stop_at(along, @terms.tolerance) else return next.tick
 
@@ -58,6 +75,8 @@ internal fn Course.wait_ends_for(self, next: Anchor) -> Int {
 
 // Returns the last tick, from the message's up to this one, at which the bus was at any stop.
 fn Course.last_at_stop(self, now: Tick) -> Tick? {
+  require @anchor.tick <= now
+
   if @stop_at(now) is not none { return now }
   left = @there_since(now)
   if left > @anchor.tick { left - 1 } else { none }
@@ -65,9 +84,17 @@ fn Course.last_at_stop(self, now: Tick) -> Tick? {
 
 // Returns the first tick, from the message's on, since which `stop_at` has been what it is now.
 fn Course.there_since(self, now: Tick) -> Tick {
+  require @anchor.tick <= now
+  claim @anchor.tick <= result <= now
+  claim never panics
+  claim terminates
+
   stop = @stop_at(now)
   var first = @in_zone_since(now)
   while first > @anchor.tick and @stop_at(first - 1) == stop {
+    invariant @anchor.tick <= first <= now
+    decreases first
+
     // A loop's guess repeats itself after as many ticks as it has steps, which is at most 28 laps.
     if @route.is_loop and now - first >= @route.steps { return @anchor.tick }
     first = @in_zone_since(first - 1)
@@ -78,10 +105,17 @@ fn Course.there_since(self, now: Tick) -> Tick {
 
 // Returns the first tick of this trip, from the message's on, at which the bus was in its zone.
 fn Course.in_zone_since(self, now: Tick) -> Tick {
+  require @anchor.tick <= now
+  claim @anchor.tick <= result <= now
+  claim never panics
+  claim terminates
+
   zone = @zone_at(now)
   var outside = @anchor.trip_started(@route, now), inside = now
   if @zone_at(outside) == zone { return outside }
   while inside - outside > 1 {
+    decreases inside - outside
+
     middle = (outside + inside) / 2
     if @zone_at(middle) == zone { inside = middle } else { outside = middle }
   }

@@ -1,5 +1,5 @@
 // When a bus will be at a stop.
-import ./course { Course }
+import ./course { Course, WaitEnd }
 import ./predictor { Tick }
 import ./route { Route, Step }
 
@@ -19,6 +19,9 @@ internal fn checked_stop(route: Route, number: Int) -> Size fails NoSuchStop {
 }
 
 internal fn forecast_for(course: Course, now: Tick, stop: Size) -> Forecast {
+  require stop < course.route.stops.size
+  claim never panics
+
   if not course.is_live(now) { return :stale }
   step = course.step_at(now) else return :on_detour
   here = course.stop_at(now) else return by_timetable(course.route, step, now, stop)
@@ -30,6 +33,8 @@ internal fn forecast_for(course: Course, now: Tick, stop: Size) -> Forecast {
 
 // Returns the forecast for a bus that keeps to the timetable from a step, which it leaves at a
 // tick.
-fn by_timetable(route: Route, step: Step, tick: Int, stop: Size) -> Forecast {
+fn by_timetable(route: Route, step: Step, tick: WaitEnd, stop: Size) -> Forecast {
+  require stop < route.stops.size, step < route.steps
+
   if route.seconds_to_stop(step, stop) is some(seconds) { :due(tick + seconds) } else { :passed }
 }

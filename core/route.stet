@@ -99,11 +99,13 @@ pub type Route {
 } where 1 <= steps <= max_steps
   claim @stretches.size >= 1 and are_in_sequence(@stretches, @steps)
   claim 0 <= @meters <= @steps << 27
+  claim every stretch in @stretches { stretch.along + stretch.span <= @meters }
   claim @boxes.size() == @stretches.size
   claim every index, stretch in @stretches {
     @boxes.is_near(index, stretch.from, 0) and @boxes.is_near(index, stretch.to, 0)
   }
   claim indexes_seconds(@stretch_by_second, @stretches, @steps)
+  claim are_in_order(@stops, @steps, @meters)
 
 // Whether each stretch departs as the one before it ends, and the last ends at `steps`.
 spec fn are_in_sequence(stretches: [Stretch], steps: Int) -> Bool {
@@ -135,12 +137,14 @@ pub fn Route.new(start: Point, legs: [Leg]) -> Route fails BadRoute {
 
   if legs.is_empty() { fail :no_legs }
 
-  var stretches = List<Stretch>(), stretch_by_second = List<u32>()
+  var stretches = List<Stretch>(), stretch_by_second = List<u32>(), stops = List<Stop>()
   var from = start, meters = 0, steps = 0, carry = Carry {}
   for index, leg in legs {
     invariant stretches.size == index and index <= steps <= max_steps and 0 <= meters <= steps << 27
     invariant are_in_sequence(stretches, steps)
     invariant indexes_seconds(stretch_by_second, stretches, steps)
+    invariant every done in stretches { done.along + done.span <= meters }
+    invariant are_in_order(stops, steps, meters)
     invariant carry.makes_up(truth(start, legs[..index]), from, meters, steps)
     invariant every i, done in stretches { done.is_true_after(start, legs[..i + 1]) }
 
@@ -149,6 +153,10 @@ pub fn Route.new(start: Point, legs: [Leg]) -> Route fails BadRoute {
     prove stretch.is_true_after(start, legs[..index + 1])
     stretches.push(stretch)
     stretch_by_second.grow_to(stretch.ends.ceil_div(steps_per_second), u32(index))
+    if leg.stop_seconds > 0 or (index == legs.size - 1 and leg.to != start) {
+      stops.push(stretch.stop(leg.stop_seconds))
+    }
+
     from = leg.to
     meters += stretch.span
     steps = stretch.ends
@@ -156,14 +164,13 @@ pub fn Route.new(start: Point, legs: [Leg]) -> Route fails BadRoute {
 
   tag = tag_of(start, legs)
   boxes = BoxTree.new(stretches.map(stretch => (stretch.from, stretch.to)))
-  is_loop = from == start
   route = Route {
     start,
-    is_loop,
+    is_loop: from == start,
     meters,
     steps,
     tag,
-    stops: stops_of(stretches, is_loop),
+    stops,
     stretches,
     stretch_by_second,
     boxes,
@@ -234,6 +241,7 @@ internal fn Route.advance(self, step: Step, by_steps: Size) -> Step {
 // Returns where the timetable has the bus at a step. This takes constant time.
 internal fn Route.spot_at(self, step: Step) -> Spot {
   require step < @steps
+  claim 0 <= result.along <= @meters
 
   @stretch_at(step).spot_at(step)
 }

@@ -11,23 +11,33 @@ pub type Stop {
   internal readonly leaves: Step,
 }
 
-fn stops_of(stretches: [Stretch], is_loop: Bool) -> List<Stop> {
-  var stops = List<Stop>()
-  for index, stretch in stretches {
-    (arrives, leaves) = (stretch.departs + stretch.drive - 1, stretch.ends - 1)
-    if arrives < leaves or (index == stretches.size - 1 and not is_loop) {
-      along = stretch.along + stretch.span
-      stop_seconds = u16((leaves - arrives) / steps_per_second)
-      stops.push(Stop { point: stretch.to, along, stop_seconds, arrives, leaves })
+// Whether the stops are all within a trip of some steps and meters, and each comes after the last.
+spec fn are_in_order(stops: [Stop], steps: Int, meters: Int) -> Bool {
+  (every stop in stops {
+    0 <= stop.along <= meters and stop.arrives <= stop.leaves < steps
+  })
+    and every j in 0..stops.size {
+      every i in 0..j {
+        stops[i].along <= stops[j].along and stops[i].leaves < stops[j].arrives
+      }
     }
-  }
+}
 
-  stops
+fn Stretch.stop(self, stop_seconds: u16) -> Stop {
+  require @ends <= max_steps
+
+  (arrives, leaves) = (@departs + @drive - 1, @ends - 1)
+  Stop { point: @to, along: @along + @span, stop_seconds, arrives, leaves }
 }
 
 // Returns the number of the stop that's nearest to a distance along the route, if it's within the
 // tolerance. A tie goes to the lower number.
 internal fn Route.stop_at(self, along: Int, tolerance: Meters) -> Size? {
+  require 0 <= along <= @meters
+  claim if result is some(number) { number < @stops.size }
+  claim never panics
+  claim terminates
+
   if @stops.is_empty() { return none }
 
   // The nearest is just behind or just ahead, which on a loop may be across the start.
@@ -56,6 +66,8 @@ fn Route.meters_from_stop(self, number: Size, along: Int) -> Int {
 
 // Returns the timetable's time from a step to a stop, rounded up, or none if it won't come again.
 internal fn Route.seconds_to_stop(self, step: Step, number: Size) -> Int? {
+  require number < @stops.size, step < @steps
+
   ahead = @stops[number].arrives - step
   if ahead <= 0 and not @is_loop { return none }
   steps = if ahead > 0 { ahead } else { ahead + @steps }
@@ -67,6 +79,9 @@ internal fn Route.seconds_to_stop(self, step: Step, number: Size) -> Int? {
 internal type Zone = at(Size) | across_start(Size) | between(Size)
 
 internal fn Route.zone_at(self, along: Int, tolerance: Meters) -> Zone {
+  require 0 <= along <= @meters
+  claim never panics
+
   number = @stop_at(along, tolerance) else return :between(@stops_before(along))
   is_direct = @meters_from_stop(number, along) == (along - @stops[number].along).abs()
   if is_direct { :at(number) } else { :across_start(number) }

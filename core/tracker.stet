@@ -1,5 +1,5 @@
 // The depot's side. It keeps a Tracker for each bus.
-import ./course { Course }
+import ./course { Course, WaitEnd }
 import ./forecast { Forecast, NoSuchStop, checked_stop, forecast_for }
 import ./predictor { Anchor, Place, Tick }
 import ./route { Route }
@@ -12,7 +12,7 @@ pub type Tracker {
   // What the newest message said.
   internal readonly anchor: Anchor? = none,
   // When the wait is over, if that message put the bus at a stop.
-  internal readonly wait_ends: Int = 0,
+  internal readonly wait_ends: WaitEnd = 0,
 }
   claim if @anchor is some(anchor) { anchor.guess.fits(@route) }
 
@@ -109,6 +109,10 @@ pub fn Tracker.sighting(self, now: Tick) -> Sighting {
 
 // Returns when the bus will be at the stop with this number. It needn't be called at every tick.
 pub fn Tracker.forecast(self, now: Tick, stop: Int) -> Forecast fails NoSuchStop {
+  claim never panics
+  claim never allocates
+  claim terminates
+
   number = checked_stop(@route, stop)
   forecast_for(@course() else return :unheard, now, number)
 }
