@@ -70,7 +70,7 @@ pub fn Bus.observe(edit self, now: Tick, position: Point) -> Message? fails OutO
   }
 
   // The predictor only changes by a message, which says all of its new state.
-  claim if succeeds and result is none { @anchor == old @anchor }
+  claim if succeeds and result is none { @anchor == old @anchor and @wait_ends == old @wait_ends }
   claim if succeeds and result is some(message) {
     @anchor is some(anchor)
       and anchor.tick == now

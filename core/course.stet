@@ -59,13 +59,14 @@ internal fn Course.wait_ends_for(self, next: Anchor) -> WaitEnd {
   require next.guess.fits(@route)
   claim never panics
 
+  if next == @anchor { return @wait_ends }
   along = next.guess.place(@route).along else return next.tick
   stop = @route.stop_at(along, @terms.tolerance) else return next.tick
 
   // A bus that has been stale may have waited already.
   if not @is_live(next.tick) { return next.tick }
 
-  // The next message takes over in its own tick. A repeat has this one's, and so keeps its wait.
+  // The next message takes over in its own tick. A bus that restarts may send two in one tick.
   if @last_at_stop(max(next.tick - 1, @anchor.tick)) is some(tick) and @stop_at(tick) == stop {
     return @wait_ends_at(tick, stop)
   }

@@ -18,6 +18,9 @@ spec fn are_in_step(bus: Bus, tracker: Tracker) -> Bool {
   are_paired(bus, tracker) and bus.anchor == tracker.anchor
 }
 
+// They also remember the same wait, which a loss can undo.
+spec fn wait_alike(bus: Bus, tracker: Tracker) -> Bool { bus.wait_ends == tracker.wait_ends }
+
 // The depot has no news from after a tick.
 spec fn has_no_news_after(tracker: Tracker, last: Tick) -> Bool {
   if tracker.anchor is some(held) { held.tick <= last } else { true }
@@ -26,6 +29,7 @@ spec fn has_no_news_after(tracker: Tracker, last: Tick) -> Bool {
 // A new bus and a new tracker start in step, with the route and terms that they were given.
 pub fn start(route: Route, terms: Terms) -> (Bus, Tracker) {
   claim are_in_step(result.0, result.1) and result.0.last_tick() is none
+  claim wait_alike(result.0, result.1)
   claim identical(result.0.route, route) and result.0.terms == terms
 
   (Bus.new(route, terms), Tracker.new(route, terms))
@@ -37,6 +41,7 @@ pub fn tick(edit bus: Bus, edit tracker: Tracker, now: Tick, position: Point) {
   proved require are_in_step(bus, tracker)
   claim fails == ((old bus).last_tick() is some(previous) and now <= previous)
   claim are_in_step(bus, tracker)
+  claim if wait_alike(old bus, old tracker) { wait_alike(bus, tracker) }
   claim if succeeds {
     tracker.sighting(now) is :live(place)
       and bus.guess(now) == place
@@ -52,12 +57,28 @@ pub proof fn agree(bus: Bus, tracker: Tracker, now: Tick) {
   claim if tracker.sighting(now) is :live(place) { bus.guess(now) == place }
 }
 
+// And they give the same forecasts, for any tick.
+pub proof fn forecast_alike(bus: Bus, tracker: Tracker, now: Tick, stop: Int) {
+  require are_in_step(bus, tracker), wait_alike(bus, tracker)
+  claim (bus.forecast(now, stop) succeeds) == (tracker.forecast(now, stop) succeeds)
+  claim if tracker.forecast(now, stop) returns answer { bus.forecast(now, stop) == answer }
+}
+
 // Whatever the depot has missed, one message puts it back in step, even if it's hours late.
 pub fn recover(edit bus: Bus, edit tracker: Tracker, now: Tick, position: Point, arrives: Tick) {
   proved require are_paired(bus, tracker), now <= arrives < now + (1 << 15)
   proved require has_no_news_after(tracker, now)
   claim fails == ((old bus).last_tick() is some(previous) and now <= previous)
   claim if bus.anchor != (old bus).anchor { are_in_step(bus, tracker) }
+
+  // Their waits agree too if nothing was missed, or if a new message shows the bus at no stop.
+  claim if are_in_step(old bus, old tracker) and wait_alike(old bus, old tracker) {
+    wait_alike(bus, tracker)
+  }
+
+  claim if tracker.anchor != (old tracker).anchor and tracker.course()?.stop_at(now) is none {
+    wait_alike(bus, tracker)
+  }
 
   if bus.observe(now, position) is some(message) { _ = tracker.receive(arrives, message.bytes()) }
 }

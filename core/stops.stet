@@ -34,7 +34,20 @@ fn Stretch.stop(self, stop_seconds: u16) -> Stop {
 // tolerance. A tie goes to the lower number.
 internal fn Route.stop_at(self, along: Int, tolerance: Meters) -> Size? {
   require 0 <= along <= @meters
-  claim if result is some(number) { number < @stops.size }
+  claim if result is none {
+    every other in 0..@stops.size { @meters_from_stop(other, along) > tolerance }
+  }
+
+  claim if result is some(number) {
+    number < @stops.size and @meters_from_stop(number, along) <= tolerance
+  }
+
+  claim if result is some(number) {
+    every other in 0..@stops.size {
+      (@meters_from_stop(number, along), number) <= (@meters_from_stop(other, along), other)
+    }
+  }
+
   claim never panics
   claim terminates
 

@@ -35,6 +35,9 @@ pub fn Tracker.receive(edit self, now: Tick, bytes: [u8]) -> Receipt fails Refus
   claim if fails or result is :outdated { identical(self, old self) }
   claim identical(@route, old @route) and @terms == old @terms
 
+  // A repeat of the newest message changes nothing, so it can't start a wait again.
+  claim if @anchor == old @anchor { identical(self, old self) }
+
   // The depot only ever holds what a message said, with the tick at which that was sent.
   claim fails == not (wire.decode(old @route, bytes, now) succeeds)
   claim if succeeds and result is not :outdated {
@@ -109,6 +112,22 @@ pub fn Tracker.sighting(self, now: Tick) -> Sighting {
 
 // Returns when the bus will be at the stop with this number. It needn't be called at every tick.
 pub fn Tracker.forecast(self, now: Tick, stop: Int) -> Forecast fails NoSuchStop {
+  claim fails == not (0 <= stop < @route.stops.size)
+
+  // Only a bus that's live and on its route is given a time, and it is unless it has passed.
+  claim if succeeds {
+    match @sighting(now) {
+      :unheard => result is :unheard
+      :stale(_, _) => result is :stale
+      :live(place) if place.along is none => result is :on_detour
+      :live(_) => result is :at_stop(_) | :due(_) or (result is :passed and not @route.is_loop)
+    }
+  }
+
+  // No time is in the past.
+  claim if succeeds and result is :at_stop(leaving) { leaving >= now }
+  claim if succeeds and result is :due(tick) { tick > now }
+
   claim never panics
   claim never allocates
   claim terminates
