@@ -4,7 +4,7 @@ import ./bus { Bus }
 import ./format { differ_only_at }
 import ./point { Point, are_close }
 import ./predictor { Tick }
-import ./route { Route }
+import ./route { Route, stop_is_on_one_side }
 import ./terms { Terms }
 import ./tracker { Sighting, Tracker }
 
@@ -62,6 +62,67 @@ pub proof fn forecast_alike(bus: Bus, tracker: Tracker, now: Tick, stop: Int) {
   require are_in_step(bus, tracker), wait_alike(bus, tracker)
   claim (bus.forecast(now, stop) succeeds) == (tracker.forecast(now, stop) succeeds)
   claim if tracker.forecast(now, stop) returns answer { bus.forecast(now, stop) == answer }
+}
+
+// Whether a stop comes before the one that a live bus is at, or else before where it's shown.
+spec fn is_behind(tracker: Tracker, now: Tick, stop: Int) -> Bool {
+  :live(place) = tracker.sighting(now) else return false
+  along = place.along else return false
+  if tracker.route.stop_at(along, tracker.terms.tolerance) is some(here) { return stop < here }
+  tracker.route.stops.get(stop) is some(other) and other.along < along
+}
+
+proof fn behind_by_timetable(tracker: Tracker, now: Tick, stop: Size) {
+  require stop < tracker.route.stops.size
+
+  spec stops = tracker.route.stops
+  claim if tracker.course() is some(course)
+      and course.is_live(now)
+      and course.step_at(now) is some(step) {
+    from = if course.stop_at(now) is some(here) { stops[here].leaves } else { step }
+    course.stop_at(now) == stop or is_behind(tracker, now, stop) == (stops[stop].arrives <= from)
+  }
+
+  if tracker.course() is some(course)
+      and course.is_live(now)
+      and course.step_at(now) is some(step) {
+    stop_is_on_one_side(tracker.route, step, stop)
+  }
+}
+
+// A stop is passed exactly when it's behind the bus on a route that isn't a loop.
+pub proof fn passed_if_behind(tracker: Tracker, now: Tick, stop: Size) {
+  require stop < tracker.route.stops.size
+  claim (tracker.forecast(now, stop) is :passed)
+    == (is_behind(tracker, now, stop) and not tracker.route.is_loop)
+
+  behind_by_timetable(tracker, now, stop)
+}
+
+// Stops are due in the order that the bus reaches them. That's by number, apart from those behind
+// it, which come after the rest.
+pub proof fn due_in_order(tracker: Tracker, now: Tick, low: Size, high: Size) {
+  require low < high < tracker.route.stops.size
+  claim if tracker.forecast(now, low) is :due(low_tick)
+      and tracker.forecast(now, high) is :due(high_tick) {
+    if is_behind(tracker, now, low) and not is_behind(tracker, now, high) {
+      high_tick <= low_tick
+    } else {
+      low_tick <= high_tick
+    }
+  }
+
+  behind_by_timetable(tracker, now, low)
+  behind_by_timetable(tracker, now, high)
+}
+
+// No stop is due until the bus has left the one that it's at.
+pub proof fn due_after_leaving(tracker: Tracker, now: Tick, here: Size, other: Size) {
+  require here < tracker.route.stops.size, other < tracker.route.stops.size
+  claim if tracker.forecast(now, here) is :at_stop(leaving)
+      and tracker.forecast(now, other) is :due(tick) {
+    leaving < tick
+  }
 }
 
 // Whatever the depot has missed, one message puts it back in step, even if it's hours late.

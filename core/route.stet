@@ -106,6 +106,7 @@ pub type Route {
   }
   claim indexes_seconds(@stretch_by_second, @stretches, @steps)
   claim are_in_order(@stops, @steps, @meters)
+  claim every stop in @stops { stop.fits(@stretches) }
 
 // Whether each stretch departs as the one before it ends, and the last ends at `steps`.
 spec fn are_in_sequence(stretches: [Stretch], steps: Int) -> Bool {
@@ -145,6 +146,7 @@ pub fn Route.new(start: Point, legs: [Leg]) -> Route fails BadRoute {
     invariant indexes_seconds(stretch_by_second, stretches, steps)
     invariant every done in stretches { done.along + done.span <= meters }
     invariant are_in_order(stops, steps, meters)
+    invariant every stop in stops { stop.fits(stretches) }
     invariant carry.makes_up(truth(start, legs[..index]), from, meters, steps)
     invariant every i, done in stretches { done.is_true_after(start, legs[..i + 1]) }
 

@@ -23,6 +23,24 @@ spec fn are_in_order(stops: [Stop], steps: Int, meters: Int) -> Bool {
     }
 }
 
+// Whether a stop is on the same side of each stretch by time as by distance.
+spec fn Stop.fits(self, stretches: [Stretch]) -> Bool {
+  every stretch in stretches {
+    (@leaves < stretch.departs and @along <= stretch.along)
+      or (@arrives == stretch.departs + stretch.drive - 1
+        and @along == stretch.along + stretch.span)
+      or (@arrives >= stretch.ends and @along >= stretch.along + stretch.span)
+  }
+}
+
+internal proof fn stop_is_on_one_side(route: Route, step: Step, number: Size) {
+  require step < route.steps, number < route.stops.size
+
+  spec stop = route.stops[number]
+  claim if stop.along < route.spot_at(step).along { stop.arrives < step }
+  claim if stop.along > route.spot_at(step).along { stop.arrives > step }
+}
+
 fn Stretch.stop(self, stop_seconds: u16) -> Stop {
   require @ends <= max_steps
 
