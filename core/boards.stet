@@ -26,18 +26,8 @@ pub fn board(trackers: [Tracker], now: Tick, point: Point, radius: Meters) -> Li
 
   var rows = List<Row>()
   for bus, tracker in trackers {
-    invariant every done in 0..bus {
-      every stop in 0..trackers[done].route.stops.size {
-        if belongs(trackers[done], stop, now, point, radius) { has_row(rows, done, stop) }
-      }
-    }
-
     course = tracker.course() else continue
     for number, stop in tracker.route.stops {
-      invariant every done in 0..number {
-        if belongs(tracker, done, now, point, radius) { has_row(rows, bus, done) }
-      }
-
       if not stop.point.is_within(radius, point) { continue }
       forecast = forecast_for(course, now, number)
       if forecast is not :passed { rows.push(Row { bus, stop: number, forecast }) }

@@ -93,7 +93,6 @@ fn Course.there_since(self, now: Tick) -> Tick {
   stop = @stop_at(now)
   var first = @in_zone_since(now)
   while first > @anchor.tick and @stop_at(first - 1) == stop {
-    invariant @anchor.tick <= first <= now
     decreases first
 
     // A loop's guess repeats itself after as many ticks as it has steps, which is at most 28 laps.

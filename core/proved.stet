@@ -72,6 +72,7 @@ spec fn is_behind(tracker: Tracker, now: Tick, stop: Int) -> Bool {
   tracker.route.stops.get(stop) is some(other) and other.along < along
 }
 
+// A stop is behind exactly when the timetable gets to it by the step that forecasts count from.
 proof fn behind_by_timetable(tracker: Tracker, now: Tick, stop: Size) {
   require stop < tracker.route.stops.size
 
@@ -112,8 +113,9 @@ pub proof fn due_in_order(tracker: Tracker, now: Tick, low: Size, high: Size) {
     }
   }
 
+  // Both times are counted from one step, so it's enough to know which side of it each stop is on.
   behind_by_timetable(tracker, now, low)
-  behind_by_timetable(tracker, now, high)
+  behind_by_timetable(tracker, now, high)  // The prover can find this one by itself.
 }
 
 // No stop is due until the bus has left the one that it's at.
