@@ -1,5 +1,5 @@
 # surprises
-Tracks buses over a metered radio. A bus and its depot run the same integer predictor, from the route's usual speeds and stop times. The bus sends 6 bytes when that shared guess is too far off, 7 for plain coordinates on a detour, and otherwise only a heartbeat. In the demo's town, a bus's 16-hour day takes about 12 KB, where coordinates every second would take 400 KB.
+Tracks buses over a metered radio. A bus and its depot run the same integer predictor, from the route's usual speeds and stop times. The bus sends 6 bytes when that shared guess is too far off, 7 for plain coordinates on a detour, and otherwise only a heartbeat. In the demo's town, a bus's 16-hour day takes about 12 KB, where coordinates every second would take 400 KB. From the same messages, both sides forecast when the bus will be at each stop.
 
 The package has no radio or clock of its own. You give it ticks, which are whole seconds on a clock that both sides share, and positions, which are whole meters on a flat grid such as UTM. The radio only has to go one way. It has to say which bus sent each message, and to drop messages that are over 18 hours old. After a loss, the depot can be wrong until the next message gets through or the bus is shown as stale.
 
@@ -52,6 +52,10 @@ fn main() {
 | `bus.guess(now)` | Returns the `Place` that the depot shows if it has the last message. |
 | `tracker.receive(now, bytes)` | Takes a message, which may be repeated, out of order or up to 9 hours late. Keep one tracker for each bus. |
 | `tracker.sighting(now)` | Returns `:unheard`, `:live(place)`, or `:stale(place, tick)` with the last report. |
+| `route.stops` | Lists the stops in order, each with its `point`, `along` and `stop_seconds`. |
+| `tracker.forecast(now, stop)` | Returns when the bus will be at the stop with that number, counting from 0. Any other number fails with `NoSuchStop`. |
+| `bus.forecast(now, stop)` | Returns the same, for the bus's own display. |
+| `board(trackers, now, point, radius)` | Returns the forecasts of all those buses for the stops near a point. |
 
 A `Place` has a `point`, and `along`, the meters from the route's start, which is none on a detour. The terms in the example are the defaults. A bus is stale once its newest message is older than `heartbeat_seconds + grace_seconds`.
 
@@ -59,9 +63,34 @@ Legs can be as short as a map has them. A route's true length is the sum of its 
 
 Each message carries the predictor's whole state, so any one repairs a loss, and it's safe to send one again. Its last byte is a check that starts from `route.tag`, a hash of the route. Two routes share a tag once in 256 times, so see that yours differ if you rely on it to catch a mix-up. The radio has to deliver each message at its exact size, since one that's padded with zeros is refused. Messages aren't signed or encrypted. The format is at the top of core/wire.stet. It has changed once, so update the buses with the depot, which refuses a message in the first format as `:bad_check`.
 
-`stet run demo/main.stet` runs a day on three lines, with rush hours, a detour and a dead radio.
+`stet run demo/main.stet` runs a day on three lines, with rush hours, a detour and a dead radio, and prints a board for the stop that they share.
 
 `stet build bench/main.stet -o tmp/bench && tmp/bench` times it. A tick takes 40 to 60 ns on the bus and about 10 ns at the depot, and a correction on a route of a million legs about 2 µs. A tick can take longer where many legs are within the tolerance of the bus, such as 2 µs if each is a meter long. So can a correction at the very edge of the tolerance, which may try a whole leg's points, at about 5 µs for each 30 s of driving.
+
+## Forecasts
+A stop is the end of a leg that has a stop time, or the end of a route that isn't a loop. A place that's served twice is two stops. In the example above, `tracker.forecast(110, 0)` is `:due(170)`, and `tracker.forecast(110, 1)` is `:due(250)`.
+
+| Forecast | When |
+|-|-|
+| `:unheard`, `:stale`, `:on_detour` | The bus isn't live and on its route, so it's given no time. |
+| `:at_stop(leaving)` | This stop's `along` is the nearest to the one shown, and is within the tolerance. On a loop that's measured the shorter way around, and a tie goes to the lower number. |
+| `:due(tick)` | The stop is ahead. On a loop, one that's behind is due next time around. |
+| `:passed` | The stop is behind, on a route that isn't a loop. |
+
+- Between stops, a stop is due after the timetable's time from where the bus is shown, with full waits on the way, rounded up to a second. The present pace doesn't count.
+- A bus reaches a stop at the first tick that it's at it, whether or not anyone asked then. Each message counts from the tick when it was sent, and repeated, outdated and refused ones change nothing.
+- It's leaving once the stop time has passed since then, or now if that's later. Other stops are due by the timetable from that leaving, so drift doesn't move them.
+- If the guess drives on, and the very next message puts the bus back at the stop that it was last at, its wait doesn't start again.
+- A bus that's at a stop when it's first heard, or when it's heard again after being stale, may have waited already. It's leaving now.
+
+A board has a `Row` for each bus and each stop of its route that's within the radius, or exactly at it. A row has `bus`, which is the tracker's place in the list, `stop` and `forecast`. Buses that are at the stop come first, and then those that are due, each by their tick. Stale buses and those on a detour come last, together. Ties go by `bus`, and then by `stop`. Passed and unheard rows are left out.
+
+The limits are:
+- A guess that drives on shows a waiting bus as gone until it's corrected.
+- Stops that are close together can be mixed up, which restarts a wait.
+- After a loss, the two sides' forecasts can differ until a message shows the bus away from any stop. A message that's overtaken by a newer one counts as lost.
+
+A forecast takes about 40 ns on a route of 10,000 stops, and about 3 µs there after the longest silence that the terms allow. A board looks at every stop of every route. A message takes longer, on both sides, if it puts the bus at a stop and the old guess has just jumped over many in a row between its ticks. That needs a tolerance of less than a tick's driving and stops of 1 s, and costs about 1 µs for each.
 
 ## Where a route passes a place more than once
 On a street that's driven both ways, a position fits two passes, each with its own `along`. The rule is:
@@ -89,7 +118,12 @@ These hold for every route, terms and position. The laws about both sides are in
 - A message is refused if any one byte is changed, if any number of zeros is added at its end, or if it's for a route with another tag.
 - A depot refuses every message in the package's first format for its route, with or without zeros added.
 - At the end of every leg, the timetable has the bus at that leg's point for its whole stop, with `along` within 1 m of the true length so far. It's within 1/8 s of the true time, and may be 1/16 s later for each leg that's driven in less than that. The route's `meters` is within 1 m too.
-- `Route.new`, `observe`, `guess`, `receive` and `sighting` never panic, whatever bytes arrive. `observe`, `receive` and `sighting` never allocate, and the last two always finish.
+- A tracker only gives a time to a bus that it shows as live and on its route, and otherwise says which of unheard, stale or on a detour it is. It refuses exactly the numbers that aren't in `route.stops`.
+- If every message arrives, in order, the bus and the depot give the same forecasts for any tick once the latest has arrived, even if messages are 9 hours late. Asking changes nothing, and nor does a repeat of the newest message, or an outdated one. After a loss, the bus's latest message makes them agree again if it shows the bus at no stop.
+- No time that a tracker gives is in the past. Stops are due in the order that the bus reaches them, and only after it leaves the one that it's at. A stop is passed exactly when it's behind the bus on a route that isn't a loop.
+- The search for the stop at an `along` finds the nearest within the tolerance, and the lowest number in a tie. How that distance is measured is only tested.
+- A board has a row for each bus and stop within its radius, unless it's passed or unheard, and for no others. Each has its tracker's own forecast.
+- `Route.new`, `observe`, `guess`, `receive`, `sighting`, `forecast` and `board` never panic, whatever bytes arrive. `observe`, `receive`, `sighting` and `forecast` never allocate, and the last three always finish.
 
 The proofs stop here:
 - A message that's over 18 hours late, or has damage to several bytes that passes the check, is believed. It can replace newer news, or make a dead radio look alive for up to `heartbeat_seconds + grace_seconds`.
@@ -100,6 +134,9 @@ The proofs stop here:
 - The rule for passes, against a plain model of it, on generated drives with waits, drift, gaps, sidesteps and dead ends, and on whole days with 3 m of GPS noise. Its finer points in NOTES.md have examples.
 - That the 2 m for a detour also holds from the legs' own straight lines, on tangled routes at up to 60 km/h.
 - That the bus picks the right leg and pace. A poor choice would cost bytes or give a wrong `along`, but the point would still be within tolerance.
+- Which stops a route lists, and the exact tick of each forecast, including when a wait starts. They're compared with a plain model that goes through every tick, on crowded routes and over a bad radio.
+- The order of a board's rows, and that none is repeated.
+- That forecasts are quick, by test/quick_forecasts.stet.
 - That a route's tag is the hash that the format says.
 - That no more than about 1 in 256 messages that are garbled at random is accepted.
 - Whole journeys over a radio that loses, delays, repeats and reorders messages.
