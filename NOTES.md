@@ -1,8 +1,8 @@
 # Notes
 
 ## Open questions about the spec
-1. Has a bus been stale if its next message is sent in the very tick that it goes stale, which is 71 s after the last by the default terms? It's taken that it has, since that message is overdue. So if it's at a stop, it's leaving now.
-2. Should a wait start again after a whole lap with no message? On a loop with one stop, a bus can get round ahead of its guess, and its very next message then puts it at the stop that it was last at. The rule for a guess that drives on is followed as written, so the wait doesn't start again.
+1. What's shown when the margin would put a due time in the past? The ticket takes it off every due time, but rule 14 forbids that, and wins. So a stop that's no more than the margin away is due now, until the bus is at it.
+2. May a stop be due before the bus leaves the one that it's at? It's taken that it may, since due times have the margin and leaving has none. Rule 14 only orders the stops that the bus has yet to reach, and holding the time back would take the margin from the next stop's riders.
 
 ## Rules that must always hold
 1. While messages arrive, the depot shows my bus within the tolerance of where it is, at every tick, on its route or off it.
@@ -20,6 +20,7 @@
 13. While messages arrive, the bus and the depot give exactly the same forecasts, however often or seldom either is asked.
 14. No forecast's time is in the past, and a stop is never due before one that the bus will reach sooner.
 15. A forecast stays quick on the largest route and after the longest silence.
+16. A margin changes no message and no position, and never makes a time later. A margin of 0 changes nothing.
 
 ## Other rules
 - A distance that's exactly the tolerance is within it.
@@ -46,7 +47,7 @@
 - A message replaces the old guess in the tick that it's sent, so the old guess reaches no stop in that tick.
 - The stop that a bus was last at may be one that only its guess reached. A stop that the guess passes between two ticks doesn't count, and nor does leaving a stop and getting round to it again between two ticks.
 - A heartbeat counts as "the very next message". So if one shows the bus away from its stop, a correction that puts it back starts its wait again. So does coming back from a detour.
-- For a wait, whether a bus has been stale goes by when its messages were sent. One that only looked stale while a message was on its way hasn't been. One whose older message is believed after the clock is set back has.
+- For a wait, whether a bus has been stale goes by when its messages were sent. One whose next message is sent in the very tick that it goes stale has been. One that only looked stale while a message was on its way hasn't been. One whose older message is believed after the clock is set back has.
 - If two different messages have the same tick, as when a bus restarts, the second to arrive counts as the next message.
 - Of several stops with the same `along`, a bus is only ever at the first. On a loop, the start and the end have the same `along` for this.
 - A bus at the end of a route that isn't a loop stays at that stop for as long as it's live.

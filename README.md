@@ -88,6 +88,7 @@ A board has a `Row` for each bus and each stop of its route that's within the ra
 The limits are:
 - A guess that drives on shows a waiting bus as gone until it's corrected.
 - Stops that are close together can be mixed up, which restarts a wait.
+- A whole lap with no message doesn't start a wait again. On a loop with one stop, a bus can get round ahead of its guess, and if its very next message puts it at that stop, it's taken to have been there all along.
 - After a loss, the two sides' forecasts can differ until a message shows the bus away from any stop. A message that's overtaken by a newer one counts as lost.
 
 A forecast takes about 40 ns on a route of 10,000 stops, and about 3 µs there after the longest silence that the terms allow. A board looks at every stop of every route. A message takes longer, on both sides, if it puts the bus at a stop and the old guess has just jumped over many in a row between its ticks. That needs a tolerance of less than a tick's driving and stops of 1 s, and costs about 1 µs for each.
