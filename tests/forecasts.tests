@@ -73,6 +73,21 @@ test "a bus that's heard at a stop after being stale is leaving now" {
   expect pair.forecasts(80) == [:at_stop(80), :due(140)]
 }
 
+test "a bus has been stale if its next message is sent in the tick that it goes stale" {
+  var in_time = seen_once(route_a(), 0, 0, 0), overdue = copy in_time
+  in_time.observe(70, 1000, 0)
+  overdue.observe(71, 1000, 0)
+  expect in_time.forecasts(71)[0] == :at_stop(90)
+  expect overdue.forecasts(71)[0] == :at_stop(71)
+}
+
+test "a whole lap with no message doesn't start a wait again" {
+  var pair = seen_once(Route.new(at(0, 0), [leg(500, 0), leg(0, 0, 20)]), 0, 0, 0)
+  expect pair.forecasts(49)[0] is :due(_)
+  pair.observe(50, 0, 0)
+  expect pair.forecasts(50) == [:at_stop(50)]
+}
+
 test "a bus that only looked stale while its message was on its way still waits" {
   var pair = seen_once(route_a(), 0, 0, 0)
   message = try pair.bus.observe(65, at(1000, 0))
