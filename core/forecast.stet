@@ -22,6 +22,16 @@ internal fn forecast_for(course: Course, now: Tick, stop: Size) -> Forecast {
   require stop < course.route.stops.size
   claim never panics
 
+  forecast = without_margin(course, now, stop)
+  :due(tick) = forecast else return forecast
+
+  // No time may be in the past, so a stop that's nearer than the margin is due now.
+  :due(max(tick - course.terms.margin_seconds, now))
+}
+
+fn without_margin(course: Course, now: Tick, stop: Size) -> Forecast {
+  require stop < course.route.stops.size
+
   if not course.is_live(now) { return :stale }
   step = course.step_at(now) else return :on_detour
   here = course.stop_at(now) else return by_timetable(course.route, step, now, stop)

@@ -90,7 +90,8 @@ fn Model.forecast(self, now: Int, stop: Int) -> Forecast {
     arrives += @route.steps
   }
 
-  :due(tick + (arrives - time + 15) / 16)
+  due = tick + (arrives - time + 15) / 16 - @terms.margin_seconds
+  :due(if due < now { now } else { due })
 }
 
 // A short street's legs, so that stops are often close together, at one point or easy to miss.
@@ -110,7 +111,7 @@ fn crowded_legs(edit rng: random.Rng) -> List<Leg> {
 
 // A bus waits, drifts, jumps about, leaves its route and falls silent. The radio loses some of its
 // messages, delays the rest, and repeats or damages old ones.
-fn expect_as_model(seed: Int) {
+fn expect_as_model(seed: Int, margin_seconds: u16) {
   var rng = random.new(seed)
   legs = crowded_legs(edit rng)
   route = Route.new(at(0, 0), legs)
@@ -118,6 +119,7 @@ fn expect_as_model(seed: Int) {
     tolerance: [0, 2, 10, 30][rng.below(4)],
     heartbeat_seconds: u32([3, 20, 200][rng.below(3)]),
     grace_seconds: u32(rng.below(10)),
+    margin_seconds,
   }
 
   var bus = Bus.new(route, terms), on_bus = Model.new(legs, terms)
@@ -162,5 +164,9 @@ fn expect_as_model(seed: Int) {
 }
 
 test "both sides forecast as the model does" (seed: u32) {
-  for run in 0..10 { expect_as_model(10 * Int(seed) + run) }
+  for run in 0..10 { expect_as_model(10 * Int(seed) + run, 0) }
+}
+
+test "both sides take off a margin as the model does" (seed: u32) {
+  for run, margin in [1, 2, 7, 30, 65_535] { expect_as_model(5 * Int(seed) + run, u16(margin)) }
 }

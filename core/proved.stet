@@ -118,12 +118,12 @@ pub proof fn due_in_order(tracker: Tracker, now: Tick, low: Size, high: Size) {
   behind_by_timetable(tracker, now, high)  // The prover can find this one by itself.
 }
 
-// No stop is due until the bus has left the one that it's at.
+// Apart from the margin, no stop is due until the bus has left the one that it's at.
 pub proof fn due_after_leaving(tracker: Tracker, now: Tick, here: Size, other: Size) {
   require here < tracker.route.stops.size, other < tracker.route.stops.size
   claim if tracker.forecast(now, here) is :at_stop(leaving)
       and tracker.forecast(now, other) is :due(tick) {
-    leaving < tick
+    leaving < tick + tracker.terms.margin_seconds
   }
 }
 

@@ -11,6 +11,8 @@ pub data Terms {
   // How late a heartbeat may be before it's overdue. It allows for the radio's delay, and for the
   // gap between two of the bus's positions.
   grace_seconds: u32 = 10,
+  // How much earlier a stop is shown as due, so that riders don't miss the bus.
+  margin_seconds: u16 = 0,
 }
 
 internal fn Terms.longest_silence(self) -> Int { Int(@heartbeat_seconds) + @grace_seconds }

@@ -124,9 +124,9 @@ pub fn Tracker.forecast(self, now: Tick, stop: Int) -> Forecast fails NoSuchStop
     }
   }
 
-  // No time is in the past.
+  // No time is in the past, and only a margin makes a stop due now.
   claim if succeeds and result is :at_stop(leaving) { leaving >= now }
-  claim if succeeds and result is :due(tick) { tick > now }
+  claim if succeeds and result is :due(tick) { tick >= now and tick + @terms.margin_seconds > now }
 
   claim never panics
   claim never allocates

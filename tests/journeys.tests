@@ -17,6 +17,7 @@ data Journey {
   tolerance: Few,
   heartbeat: Few,
   grace: Few,
+  margin: u16,
   start: u32,
   moves: List<Move>,
 }
@@ -40,6 +41,7 @@ fn Journey.terms(self) -> Terms {
     tolerance: @tolerance,
     heartbeat_seconds: u32(@heartbeat + 1),
     grace_seconds: u32(@grace),
+    margin_seconds: @margin,
   }
 }
 
@@ -106,6 +108,10 @@ test "when messages arrive, the depot agrees and is within tolerance" (journey: 
     expect tracker.sighting(moment.now) == :live(moment.guess)
     expect is_near(moment.guess.point, moment.position, journey.tolerance)
   }
+}
+
+test "a margin changes no message and no position" (journey: Journey) {
+  expect journey.drive() == Journey { ..journey, margin: 0 }.drive()
 }
 
 // What the radio does with a message. The numbers are delays.

@@ -26,15 +26,15 @@ pub fn Pair.forecasts(self, now: Int) -> List<Forecast> {
   forecasts
 }
 
-pub fn seen_once(route: Route, now: Int, x: Int, y: Int) -> Pair {
-  var pair = Pair.new(route)
+pub fn seen_once(route: Route, now: Int, x: Int, y: Int, terms: Terms = Terms {}) -> Pair {
+  var pair = Pair.new(route, terms)
   pair.observe(now, x, y)
   pair
 }
 
 // A bus that has kept to route B's timetable up to a tick, which is no later than its second stop.
-pub fn on_time_until(last: Int) -> Pair {
-  var pair = Pair.new(route_b())
+pub fn on_time_until(last: Int, terms: Terms = Terms {}) -> Pair {
+  var pair = Pair.new(route_b(), terms)
   for now in 0..=last {
     pair.observe(now, min(10 * now, 500) + (10 * now - 700).clamp(0, 500), 0)
   }

@@ -1,0 +1,108 @@
+// Examples of a margin on due times, through the package's public calls.
+import surprises { Forecast, Row, Terms, Tracker, board }
+import ../core/samples { at, route_a }
+import ./pair { Pair, on_time_until, seen_once }
+
+fn margin(seconds: u16) -> Terms { Terms { margin_seconds: seconds } }
+
+// A bus on route A that has observed once, at tick 100.
+fn on_a(x: Int, y: Int, seconds: u16) -> Pair { seen_once(route_a(), 100, x, y, margin(seconds)) }
+
+// A bus on route A that has kept to the timetable as far as x, and waited there up to a tick.
+fn held_at(x: Int, last: Int, terms: Terms) -> Pair {
+  var pair = Pair.new(route_a(), terms)
+  for now in 0..=last { pair.observe(now, min(10 * now, x), 0) }
+  pair
+}
+
+test "each stop is due earlier by the margin, until the bus is stale" {
+  expect held_at(400, 20, margin(30)).forecasts(20) == [:due(70), :due(150)]
+  pair = held_at(400, 110, margin(30))
+  expect pair.forecasts(110) == [:due(140), :due(220)]
+  expect pair.forecasts(173) == [:due(203), :due(283)]
+  expect pair.forecasts(174) == [:stale, :stale]
+}
+
+test "there's no margin unless it's set" {
+  expect held_at(400, 20, Terms {}).forecasts(20) == [:due(100), :due(180)]
+}
+
+test "the same bytes are sent with a margin, and the bus is shown at the same place" {
+  var plain = Pair.new(route_a()), early = Pair.new(route_a(), margin(30)), sent_at = List<Int>()
+  for now in 0..=110 {
+    position = at(10 * min(now, 40), 0)
+    message = early.bus.observe(now, position)
+    expect plain.bus.observe(now, position)?.bytes() == message?.bytes()
+    if message is some(sent) {
+      sent_at.push(now)
+      _ = plain.tracker.receive(now, sent.bytes())
+      _ = early.tracker.receive(now, sent.bytes())
+    }
+  }
+
+  expect sent_at == [0, 43, 103]
+  for pair in [plain, early] {
+    expect pair.tracker.sighting(110) is :live(place) and place.point == at(400, 0)
+  }
+}
+
+test "the tick of leaving has no margin" {
+  expect held_at(1000, 110, margin(30)).forecasts(110) == [:at_stop(117), :due(147)]
+  expect held_at(1000, 140, margin(30)).forecasts(140) == [:at_stop(140), :due(170)]
+}
+
+test "passed, on a detour and unheard are the same with a margin" {
+  expect on_a(1000, 31, 30).forecasts(100) == [:passed, :due(127)]
+  expect on_a(1000, 500, 30).forecasts(100) == [:passed, :at_stop(100)]
+  expect on_a(400, 300, 30).forecasts(100) == [:on_detour, :on_detour]
+  expect Pair.new(route_a(), margin(30)).forecasts(100) == [:unheard, :unheard]
+}
+
+test "the margin is taken off once, however many stops are on the way" {
+  expect on_time_until(100, margin(15)).forecasts(100)
+    == [:due(455), :due(105), :due(275), :due(345)]
+  expect on_time_until(200, margin(15)).forecasts(200)
+    == [:due(452), :at_stop(237), :due(272), :due(342)]
+}
+
+test "a margin never puts a time in the past" {
+  expect on_a(700, 0, 29).forecasts(100) == [:due(101), :due(181)]
+  expect on_a(700, 0, 30).forecasts(100) == [:due(100), :due(180)]
+  expect on_a(700, 0, 31).forecasts(100) == [:due(100), :due(179)]
+  now = each(0, (1 << 48) - 1)
+  expect seen_once(route_a(), now, 0, 0, margin(65_535)).forecasts(now) == [:due(now), :due(now)]
+}
+
+test "the next stop keeps its whole margin while the bus waits at one" {
+  expect held_at(1000, 100, margin(70)).forecasts(100) == [:at_stop(117), :due(107)]
+  expect held_at(1000, 110, margin(70)).forecasts(110) == [:at_stop(117), :due(110)]
+}
+
+// Returns the board for route A's first stop, at tick 100.
+fn board_of(pairs: [Pair]) -> List<Row> {
+  board(pairs.map(pair => pair.tracker), 100, at(1000, 0), 0)
+}
+
+fn row(bus: Int, forecast: Forecast) -> Row { Row { bus, stop: 0, forecast } }
+
+test "a board goes by the ticks that it shows, with each tracker's own margin" {
+  pairs = [
+    on_a(600, 0, 0),
+    on_a(400, 0, 30),
+    on_a(1000, 0, 30),
+    on_a(500, 0, 10),
+    on_a(400, 300, 30),
+  ]
+  expect board_of(pairs) == [
+    row(2, :at_stop(100)),
+    row(1, :due(130)),
+    row(0, :due(140)),
+    row(3, :due(140)),
+    row(4, :on_detour),
+  ]
+}
+
+test "buses that are due now tie, and come after one that's at the stop" {
+  expect board_of([on_a(800, 0, 30), on_a(900, 0, 30), on_a(1000, 0, 30)])
+    == [row(2, :at_stop(100)), row(0, :due(100)), row(1, :due(100))]
+}
