@@ -44,6 +44,13 @@ fn main() {
   }
 
   time("10,000 stops", tracker, 0, 1s)
+
+  early = heard_at(50, east, Terms { margin_seconds: 59_996 })
+  if early.forecast(0, 0) != :due(0) or early.forecast(0, 9999) != :due(1) {
+    panic("a forecast with a margin is wrong")
+  }
+
+  time("with a margin", early, 0, 1s)
   time("waiting at their end", heard_at(50, east, patient(30)), longest_silence, 5s)
 
   // No route has more stops than this loop.
