@@ -117,6 +117,11 @@ pub fn Bus.forecast(self, now: Tick, stop: Int) -> Forecast fails NoSuchStop {
   forecast_for(@course() else return :unheard, now, number)
 }
 
+// Whether this is what another bus would be with no margin.
+internal spec fn Bus.is_plain_twin_of(self, other: Bus) -> Bool {
+  identical(self, Bus { ..other, terms: other.terms.without_margin() })
+}
+
 fn Bus.course(self) -> Course? {
   Course { route: @route, terms: @terms, anchor: try @anchor, wait_ends: @wait_ends }
 }

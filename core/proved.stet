@@ -127,6 +127,55 @@ pub proof fn due_after_leaving(tracker: Tracker, now: Tick, here: Size, other: S
   }
 }
 
+// A new bus or tracker with no margin is the plain twin of one that has the same terms with any.
+pub proof fn twins_start(route: Route, terms: Terms) {
+  claim Bus.new(route, terms.without_margin()).is_plain_twin_of(Bus.new(route, terms))
+  claim Tracker.new(route, terms.without_margin()).is_plain_twin_of(Tracker.new(route, terms))
+}
+
+// A margin changes no message. The two buses stay twins, so this holds at every tick.
+pub fn twins_send(edit plain: Bus, edit early: Bus, now: Tick, position: Point) -> ProofOnly<Bool> {
+  proved require plain.is_plain_twin_of(early)
+  claim fails == ((old plain).last_tick() is some(previous) and now <= previous)
+  claim plain.is_plain_twin_of(early)
+  claim if succeeds { result and early.guess(now) == plain.guess(now) }
+
+  without = plain.observe(now, position)
+  with_margin = early.observe(now, position)
+  proof_only(identical(with_margin, without))
+}
+
+// Two trackers stay twins too, whatever bytes arrive.
+pub fn twins_receive(edit plain: Tracker, edit early: Tracker, now: Tick, bytes: [u8]) -> Bool {
+  proved require plain.is_plain_twin_of(early)
+  claim result and plain.is_plain_twin_of(early)
+
+  accepts(edit plain, now, bytes) == accepts(edit early, now, bytes)
+}
+
+// A margin changes no position.
+pub proof fn twins_show(plain: Tracker, early: Tracker, now: Tick) {
+  require plain.is_plain_twin_of(early)
+  claim early.sighting(now) == plain.sighting(now)
+}
+
+// It takes its seconds off each due time, as far as now, and changes no other forecast.
+pub proof fn twins_forecast(plain: Tracker, early: Tracker, now: Tick, stop: Size) {
+  require plain.is_plain_twin_of(early), stop < early.route.stops.size
+
+  spec margin = early.terms.margin_seconds
+  claim if plain.forecast(now, stop) is :due(tick) {
+    early.forecast(now, stop) is :due(shown) and shown == max(tick - margin, now)
+  } else {
+    early.forecast(now, stop) == plain.forecast(now, stop)
+  }
+
+  // A rider who goes by the margin is never sent to the stop later, or kept waiting longer than it.
+  claim if plain.forecast(now, stop) is :due(tick) and early.forecast(now, stop) is :due(shown) {
+    0 <= tick - shown <= margin
+  }
+}
+
 // Whatever the depot has missed, one message puts it back in step, even if it's hours late.
 pub fn recover(edit bus: Bus, edit tracker: Tracker, now: Tick, position: Point, arrives: Tick) {
   proved require are_paired(bus, tracker), now <= arrives < now + (1 << 15)

@@ -16,3 +16,5 @@ pub data Terms {
 }
 
 internal fn Terms.longest_silence(self) -> Int { Int(@heartbeat_seconds) + @grace_seconds }
+
+internal spec fn Terms.without_margin(self) -> Terms { Terms { ..self, margin_seconds: 0 } }

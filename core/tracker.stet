@@ -136,6 +136,11 @@ pub fn Tracker.forecast(self, now: Tick, stop: Int) -> Forecast fails NoSuchStop
   forecast_for(@course() else return :unheard, now, number)
 }
 
+// Whether this is what another tracker would be with no margin.
+internal spec fn Tracker.is_plain_twin_of(self, other: Tracker) -> Bool {
+  identical(self, Tracker { ..other, terms: other.terms.without_margin() })
+}
+
 internal fn Tracker.course(self) -> Course? {
   Course { route: @route, terms: @terms, anchor: try @anchor, wait_ends: @wait_ends }
 }
