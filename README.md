@@ -16,7 +16,7 @@ fn main() {
     Leg { to: Point { x: 1000, y: 500 }, kmh: 30 },
   ])
 
-  terms = Terms { tolerance: 30, heartbeat_seconds: 60, grace_seconds: 10 }
+  terms = Terms { tolerance: 30, heartbeat_seconds: 60, grace_seconds: 10, margin_seconds: 0 }
   var bus = Bus.new(route, terms), tracker = Tracker.new(route, terms)
 
   // The bus keeps to the timetable for 40 s, and then meets a red light.
@@ -83,7 +83,13 @@ A stop is the end of a leg that has a stop time, or the end of a route that isn'
 - If the guess drives on, and the very next message puts the bus back at the stop that it was last at, its wait doesn't start again.
 - A bus that's at a stop when it's first heard, or when it's heard again after being stale, may have waited already. It's leaving now.
 
-A board has a `Row` for each bus and each stop of its route that's within the radius, or exactly at it. A row has `bus`, which is the tracker's place in the list, `stop` and `forecast`. Buses that are at the stop come first, and then those that are due, each by their tick. Stale buses and those on a detour come last, together. Ties go by `bus`, and then by `stop`. Passed and unheard rows are left out.
+A rider who gets to the stop at the due time often finds that the bus has gone. To show due times a little early, set `margin_seconds` in the terms, to anything from 0 to 65,535. With a margin of 30, the stops in the example are due at 140 and 220.
+- The margin is taken off once, after rounding, however many stops are on the way. That goes for a tracker, the bus's own display and a board.
+- A time is never in the past, so a stop that's no more than the margin away is due now.
+- The tick of leaving has no margin. So a stop that's close ahead can be due before the bus leaves the one that it's at.
+- It changes nothing else, such as a message, a position, when a bus reaches a stop or how long it waits.
+
+A board has a `Row` for each bus and each stop of its route that's within the radius, or exactly at it. A row has `bus`, which is the tracker's place in the list, `stop` and `forecast`. Buses that are at the stop come first, and then those that are due, each by the tick that's shown, which has that tracker's own margin. Stale buses and those on a detour come last, together. Ties go by `bus`, and then by `stop`. Passed and unheard rows are left out.
 
 The limits are:
 - A guess that drives on shows a waiting bus as gone until it's corrected.
@@ -121,7 +127,8 @@ These hold for every route, terms and position. The laws about both sides are in
 - At the end of every leg, the timetable has the bus at that leg's point for its whole stop, with `along` within 1 m of the true length so far. It's within 1/8 s of the true time, and may be 1/16 s later for each leg that's driven in less than that. The route's `meters` is within 1 m too.
 - A tracker only gives a time to a bus that it shows as live and on its route, and otherwise says which of unheard, stale or on a detour it is. It refuses exactly the numbers that aren't in `route.stops`.
 - If every message arrives, in order, the bus and the depot give the same forecasts for any tick once the latest has arrived, even if messages are 9 hours late. Asking changes nothing, and nor does a repeat of the newest message, or an outdated one. After a loss, the bus's latest message makes them agree again if it shows the bus at no stop.
-- No time that a tracker gives is in the past. Stops are due in the order that the bus reaches them, and only after it leaves the one that it's at. A stop is passed exactly when it's behind the bus on a route that isn't a loop.
+- No time that a tracker gives is in the past. A stop is never due before one that the bus will reach sooner. With the margin added back, it's due after now, and after the bus leaves the one that it's at. A stop is passed exactly when it's behind the bus on a route that isn't a loop.
+- Given the same positions, a bus sends the same messages with a margin as with none. Given the same bytes, a tracker shows the same sightings and forecasts, except that each due time is earlier by the margin, or is now if that would be in the past. So a margin never makes a time later.
 - The search for the stop at an `along` finds the nearest within the tolerance, and the lowest number in a tie. How that distance is measured is only tested.
 - A board has a row for each bus and stop within its radius, unless it's passed or unheard, and for no others. Each has its tracker's own forecast.
 - `Route.new`, `observe`, `guess`, `receive`, `sighting`, `forecast` and `board` never panic, whatever bytes arrive. `observe`, `receive`, `sighting` and `forecast` never allocate, and the last three always finish.
@@ -135,7 +142,7 @@ The proofs stop here:
 - The rule for passes, against a plain model of it, on generated drives with waits, drift, gaps, sidesteps and dead ends, and on whole days with 3 m of GPS noise. Its finer points in NOTES.md have examples.
 - That the 2 m for a detour also holds from the legs' own straight lines, on tangled routes at up to 60 km/h.
 - That the bus picks the right leg and pace. A poor choice would cost bytes or give a wrong `along`, but the point would still be within tolerance.
-- Which stops a route lists, and the exact tick of each forecast, including when a wait starts. They're compared with a plain model that goes through every tick, on crowded routes and over a bad radio.
+- Which stops a route lists, and the exact tick of each forecast, including when a wait starts. They're compared with a plain model that goes through every tick, on crowded routes and over a bad radio, with and without a margin.
 - The order of a board's rows, and that none is repeated.
 - That forecasts are quick, by test/quick_forecasts.stet.
 - That a route's tag is the hash that the format says.
