@@ -112,7 +112,9 @@ Its limits are:
 - No message is sent just to change the pass. So between corrections, the guess can round a turn ahead of the bus, for as long as its point is within tolerance.
 
 ## What's proved
-These hold for every route, terms and position. The laws about both sides are in core/proved.stet, and a route's true length and time are in core/truth.stet.
+These hold for every route, terms and position, if the bus and the depot have the same route, terms and clock. The laws about both sides are in core/proved.stet, and a route's true length and time are in core/truth.stet.
+
+Positions and messages:
 - If each message arrives in the tick that it's sent, then at every tick that the bus observes, the depot shows it as live, exactly at the bus's own guess, and within tolerance. At any other tick, a bus that's shown as live is still at its own guess.
 - Whatever was lost before, the bus's latest message puts the two predictors in the same state, even if it's 9 hours late.
 - After the first message, a correction is sent exactly when the guess is too far off. Otherwise only a heartbeat is sent, exactly when it's due, and it changes no later guess.
@@ -125,17 +127,24 @@ These hold for every route, terms and position. The laws about both sides are in
 - A message is refused if any one byte is changed, if any number of zeros is added at its end, or if it's for a route with another tag.
 - A depot refuses every message in the package's first format for its route, with or without zeros added.
 - At the end of every leg, the timetable has the bus at that leg's point for its whole stop, with `along` within 1 m of the true length so far. It's within 1/8 s of the true time, and may be 1/16 s later for each leg that's driven in less than that. The route's `meters` is within 1 m too.
+
+Forecasts:
 - A tracker only gives a time to a bus that it shows as live and on its route, and otherwise says which of unheard, stale or on a detour it is. It refuses exactly the numbers that aren't in `route.stops`.
-- If every message arrives, in order, the bus and the depot give the same forecasts for any tick once the latest has arrived, even if messages are 9 hours late. Asking changes nothing, and nor does a repeat of the newest message, or an outdated one. After a loss, the bus's latest message makes them agree again if it shows the bus at no stop.
-- No time that a tracker gives is in the past. A stop is never due before one that the bus will reach sooner. With the margin added back, it's due after now, and after the bus leaves the one that it's at. A stop is passed exactly when it's behind the bus on a route that isn't a loop.
+- While messages arrive in order, the bus and the depot give the same forecasts once the latest is in, even if it's 9 hours late. That's proved only for as long as neither side restarts. After a restart or a loss, they agree again once a new message shows the bus away from any stop.
+- Asking for a forecast changes nothing. Nor does a repeat of the newest message, or an outdated one.
+- No time that a tracker gives is in the past.
+- A stop is never due before one that the bus will reach sooner. With no margin, it's always due later than now, and later than the bus leaves the stop that it's at. A margin can bring it forward by that many seconds.
+- On a route that isn't a loop, a stop is passed exactly when it's behind the bus. On a loop, none ever is.
 - Given the same positions, a bus sends the same messages with a margin as with none. Given the same bytes, a tracker shows the same sightings and forecasts, except that each due time is earlier by the margin, or is now if that would be in the past. So a margin never makes a time later.
-- The search for the stop at an `along` finds the nearest within the tolerance, and the lowest number in a tie. How that distance is measured is only tested.
+- The stop that a bus is taken to be at is the nearest within the tolerance, and the lowest number in a tie. Measuring that distance, and then answering `:at_stop`, are only tested.
 - A board has a row for each bus and stop within its radius, unless it's passed or unheard, and for no others. Each has its tracker's own forecast.
-- `Route.new`, `observe`, `guess`, `receive`, `sighting`, `forecast` and `board` never panic, whatever bytes arrive. `observe`, `receive`, `sighting` and `forecast` never allocate, and the last three always finish.
+
+`Route.new`, `observe`, `guess`, `receive`, `sighting`, `forecast` and `board` never panic, whatever bytes arrive. `observe`, `receive`, `sighting` and `forecast` never allocate, and the last three always finish.
 
 The proofs stop here:
 - A message that's over 18 hours late, or has damage to several bytes that passes the check, is believed. It can replace newer news, or make a dead radio look alive for up to `heartbeat_seconds + grace_seconds`.
 - They take the timetable's points as the route, and say nothing of which pass a bus is shown on.
+- The rules for forecasts go by where the bus is shown, and none says that it will come at the time that's given. A bus that's still waiting at a stop can be shown as having passed it, or as not there yet.
 
 ## What's only tested
 - That the timetable moves evenly between the ends of a leg, and which routes `Route.new` refuses.
