@@ -36,7 +36,7 @@ All through a separate project that took the package by `stet add`. README.md's 
 - 3,000 journeys with detours and repeated points, with tolerances from 0 to 2^27, heartbeats from 1 s to 2^32 - 1, and margins up to 65,535. Each was run again with x and y swapped, and moved to UTM or the map's edge with ticks up to 2^48. No answer changed, and the two sides always agreed.
 - 39,000 drives whose true `along` was known, on grids, winding roads, switchbacks and rounded hairpins, at tolerances from 10 to 200. Once a bus had been found on its pass, only one road gave corrections that were over 5 tolerances and 20 m wrong. It curls round at its end, and the tolerance was 200.
 - 2,000 drives on routes made from a raw GPS trace, with its jitter at stops. None was on the wrong pass away from the ends.
-- 9,600 waits at stops on straights, corners and turnarounds. They gave nothing new, but item 3 above also happened without being set up.
+- 9,600 waits at stops on straights, corners and turnarounds. They gave nothing new, but items 3 and 4 above started the wait again in about 5% of those at a stop just before a turnaround, where the turn was within the tolerance.
 - One long gap in positions, detours that cross or rejoin the route, clocks that jump, retries and added bytes.
 
 ### Bug: after the clock is set back a little, a bus is shown as live in the wrong place
