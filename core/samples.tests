@@ -26,6 +26,9 @@ pub fn route_b() -> Route {
   Route.new(at(0, 0), [leg(500, 0, 20), leg(1000, 0, 120), leg(500, 0, 20), leg(0, 0, 60)])
 }
 
+// A straight street of 2 km, with a layover of 120 s halfway.
+pub fn route_l() -> Route { Route.new(at(0, 0), [leg(1000, 0, 120), leg(2000, 0)]) }
+
 // A leg that's small enough for generated routes to cross and overlap themselves.
 pub data SmallLeg { x: i8, y: i8, kmh: TownSpeed, stop_seconds: u8 }
 

@@ -15,6 +15,8 @@ pub fn Pair.observe(edit self, now: Int, x: Int, y: Int) {
   }
 }
 
+pub fn Pair.restart_bus(edit self) { @bus = Bus.new(@bus.route, @bus.terms) }
+
 // Returns the forecast for each stop, and expects both sides to give it.
 pub fn Pair.forecasts(self, now: Int) -> List<Forecast> {
   var forecasts = List<Forecast>()

@@ -1,0 +1,38 @@
+// What the depot shows after the shared clock is set back, through the package's public calls.
+import surprises { Place, Route, Row, board }
+import ../core/samples { at, leg, route_l }
+import ./pair { Pair }
+
+fn place(x: Int) -> Place { Place { point: at(x, 0), along: x } }
+
+test "a bus that restarts on a clock that's set back is stale until it sends something newer" {
+  var pair = Pair.new(Route.new(at(0, 0), [leg(5000, 0)]))
+  for now in 0..=120 { pair.observe(now, 10 * now, 0) }
+  last_report = try pair.bus.guess(120)
+  pair.restart_bus()
+  for now in 100..=163 {
+    pair.observe(now, 1200, 0)
+    expect pair.tracker.sighting(now) == :stale(last_report, 120)
+    expect pair.tracker.forecast(now, 0) == :stale
+    expect board([pair.tracker], now, at(5000, 0), 0) == [Row { bus: 0, stop: 0, forecast: :stale }]
+  }
+
+  pair.observe(164, 1200, 0)
+  expect pair.tracker.sighting(164) == :live(place(1200))
+  expect pair.forecasts(164) == [:due(544)]
+}
+
+test "so is one that doesn't restart, if an old message arrives while the clock is behind" {
+  has_copy = each(true, false)
+  var pair = Pair.new(route_l())
+  first = try pair.bus.observe(0, at(0, 0))
+  _ = pair.tracker.receive(0, first.bytes())
+  for now in 1..=110 { pair.observe(now, 10 * min(now, 40), 0) }
+  if has_copy { expect pair.tracker.receive(50, first.bytes()) == :outdated }
+  for now in 50..=163 {
+    if now > 110 { pair.observe(now, 400, 0) }
+    is_live = now >= if has_copy { 163 } else { 103 }
+    expect pair.tracker.sighting(now)
+      == if is_live { :live(place(400)) } else { :stale(place(400), 103) }
+  }
+}
