@@ -51,7 +51,34 @@ pub fn tick(edit bus: Bus, edit tracker: Tracker, now: Tick, position: Point) {
   if bus.observe(now, position) is some(message) { _ = tracker.receive(now, message.bytes()) }
 }
 
-// They also agree at a tick that has no position, or while a heartbeat is on its way.
+// The depot has the bus's last message, if it has sent one, or else won't show it as live.
+spec fn are_in_step_if_live(bus: Bus, tracker: Tracker) -> Bool {
+  are_paired(bus, tracker)
+    and (bus.anchor is none
+      or bus.anchor == tracker.anchor
+      or every now: Tick { tracker.sighting(now) is not :live(_) })
+}
+
+// That holds for a bus that has just started or restarted, whatever the depot has heard.
+pub proof fn restart(tracker: Tracker) {
+  claim are_in_step_if_live(Bus.new(tracker.route, tracker.terms), tracker)
+}
+
+// And it holds after any tick whose message arrives, whatever the clock has done. So a live bus is
+// never in the wrong place.
+pub fn tick_on_any_clock(edit bus: Bus, edit tracker: Tracker, now: Tick, position: Point) {
+  proved require are_in_step_if_live(bus, tracker)
+  claim fails == ((old bus).last_tick() is some(previous) and now <= previous)
+  claim are_in_step_if_live(bus, tracker)
+  claim if succeeds and tracker.sighting(now) is :live(place) {
+    bus.guess(now) == place and are_close(place.point, position, bus.terms.tolerance)
+  }
+
+  if bus.observe(now, position) is some(message) { _ = tracker.receive(now, message.bytes()) }
+}
+
+// Two that are in step also agree at a tick that has no position, or while a heartbeat is on its
+// way.
 pub proof fn agree(bus: Bus, tracker: Tracker, now: Tick) {
   require are_in_step(bus, tracker)
   claim if tracker.sighting(now) is :live(place) { bus.guess(now) == place }

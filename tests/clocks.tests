@@ -1,5 +1,6 @@
 // What the depot shows after the shared clock is set back, through the package's public calls.
-import surprises { Place, Route, Row, board }
+import random
+import surprises { Place, Route, Row, Terms, board }
 import ../core/samples { at, leg, route_l }
 import ./pair { Pair }
 
@@ -34,5 +35,39 @@ test "so is one that doesn't restart, if an old message arrives while the clock 
     is_live = now >= if has_copy { 163 } else { 103 }
     expect pair.tracker.sighting(now)
       == if is_live { :live(place(400)) } else { :stale(place(400), 103) }
+  }
+}
+
+// The bus restarts at random, and whenever the clock is set back. Each message arrives at once.
+test "on any clock, a bus is live exactly when its last message is known to be the newest" (
+  seed: u32,
+) {
+  var rng = random.new(seed)
+  terms = Terms { heartbeat_seconds: u32(rng.between(1, 12)), grace_seconds: u32(rng.below(4)) }
+  longest_silence = Int(terms.heartbeat_seconds) + terms.grace_seconds
+  var pair = Pair.new(route_l(), terms), now = 100_000, x = 0, speed = 10
+  var newest = 0, is_known = true
+  for _ in 0..1000 {
+    now += 1
+    is_set_back = rng.chance(0.05)
+    if is_set_back { now -= rng.between(1, 2 * longest_silence + 2) }
+    if is_set_back or rng.chance(0.02) { pair.restart_bus() }
+    if rng.chance(0.1) { speed = rng.between(-10, 20) }
+    x = (x + speed).floor_mod(2000)
+
+    if pair.bus.observe(now, at(x, 0)) is some(message) {
+      _ = pair.tracker.receive(now, message.bytes())
+      if now > newest or now < newest - longest_silence {
+        (newest, is_known) = (now, true)
+      } else if now < newest {
+        is_known = false
+      }
+    }
+
+    if is_known {
+      expect pair.tracker.sighting(now) is :live(shown) and shown.point.is_within(30, at(x, 0))
+    } else {
+      expect pair.tracker.sighting(now) is :stale(_, heard) and heard == newest
+    }
   }
 }
