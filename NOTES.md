@@ -3,12 +3,13 @@
 ## Open questions about the spec
 1. What's shown when the margin would put a due time in the past? The ticket takes it off every due time, but rule 14 forbids that, and wins. So a stop that's no more than the margin away is due now, until the bus is at it.
 2. May a stop be due before the bus leaves the one that it's at? It's taken that it may, since due times have the margin and leaving has none. Rule 14 only orders the stops that the bus has yet to reach, and holding the time back would take the margin from the next stop's riders.
+3. Does a bus lose its wait when it's only stale because a message was outdated by one from the future? It's taken that it doesn't, since for a wait, being stale goes by when messages were sent. Otherwise one stray copy would leave the depot saying "leaving now" while the bus showed the rest of its layover, against rule 13.
 
 ## Rules that must always hold
-1. While messages arrive, the depot shows my bus within the tolerance of where it is, at every tick, on its route or off it.
+1. While messages arrive, the depot shows my bus within the tolerance of where it is, at every tick, on its route or off it. If the clock is set back, it may show the bus as stale instead, but never as live somewhere else, even if the bus restarts.
 2. While messages arrive, the bus and the depot make exactly the same guess. After a loss, any one new message restores that.
 3. I don't pay for anything but heartbeats while the guess is good enough, and for those only when they're due.
-4. A bus whose heartbeat is overdue is shown as stale, and a bus whose messages arrive never is.
+4. A bus whose heartbeat is overdue is shown as stale, and a bus whose messages arrive never is, unless the clock has been set back.
 5. A late, repeated or damaged message never replaces newer news, makes a dead radio look alive, or crashes the depot.
 6. GPS drift within the tolerance never moves a waiting bus to another pass of its route, apart from the limits in README.md.
 7. A bus that really turns back is followed, however slowly it goes.
@@ -17,7 +18,7 @@
 10. A bus that missed the update of the format is never shown in the wrong place, since a depot refuses every message in the first format for its route.
 11. The timetable and `along` don't drift from the truth, however many legs a route has, apart from the limit for very quick legs in README.md.
 12. Only a bus that's live and on its route is ever given a time.
-13. While messages arrive, the bus and the depot give exactly the same forecasts, however often or seldom either is asked.
+13. While messages arrive, the bus and the depot give exactly the same forecasts, however often or seldom either is asked, unless a clock that was set back has the depot showing the bus as stale.
 14. No forecast's time is in the past, and a stop is never due before one that the bus will reach sooner.
 15. A forecast stays quick on the largest route and after the longest silence.
 16. A margin changes no message and no position, and never makes a time later. A margin of 0 changes nothing.
@@ -43,11 +44,11 @@
 - A stamp has 16 bits. A message that's 9 to 18 hours late is refused, but one that's later still can be taken for a newer one, despite rule 5. The radio has to drop those.
 - The check has 8 bits. About 1 in 256 messages with damage to several bytes passes it, and is believed, despite rule 5.
 - The check of a message in the first format is right for 1 of the 255 other tags. So a bus that missed the update and also has the wrong route can be believed, about as often as two routes share a tag.
-- If the depot's clock is set back to before a bus's newest message, the bus is stale until the clock catches up. If that's more than `heartbeat_seconds + grace_seconds` away, the next message is believed even if it's older, despite rule 5, since the bus may have restarted on the new clock.
+- If the depot's clock is set back to more than `heartbeat_seconds + grace_seconds` before a bus's newest message, the next message is believed even if it's older, despite rule 5, since the bus may have restarted on the new clock. That also ends a doubt from a shorter set-back.
 - A message replaces the old guess in the tick that it's sent, so the old guess reaches no stop in that tick.
 - The stop that a bus was last at may be one that only its guess reached. A stop that the guess passes between two ticks doesn't count, and nor does leaving a stop and getting round to it again between two ticks.
 - A heartbeat counts as "the very next message". So if one shows the bus away from its stop, a correction that puts it back starts its wait again. So does coming back from a detour.
-- For a wait, whether a bus has been stale goes by when its messages were sent. One whose next message is sent in the very tick that it goes stale has been. One that only looked stale while a message was on its way hasn't been. One whose older message is believed after the clock is set back has.
-- If two different messages have the same tick, as when a bus restarts, the second to arrive counts as the next message.
+- For a wait, whether a bus has been stale goes by when its messages were sent. One whose next message is sent in the very tick that it goes stale has been. One that only looked stale while a message was on its way, or while its newest was in doubt, hasn't been. One whose older message is believed after the clock is set back has.
+- If two different messages have the same tick, as when a bus restarts, the second to arrive counts as the next message. It isn't newer, so it doesn't end a doubt.
 - Of several stops with the same `along`, a bus is only ever at the first. On a loop, the start and the end have the same `along` for this.
 - A bus at the end of a route that isn't a loop stays at that stop for as long as it's live.

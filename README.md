@@ -59,6 +59,11 @@ fn main() {
 
 A `Place` has a `point`, and `along`, the meters from the route's start, which is none on a detour. The terms in the example are the defaults. A bus is stale once its newest message is older than `heartbeat_seconds + grace_seconds`.
 
+If the clock is set back to before a bus's newest message, the bus is stale until the clock catches up. `observe` refuses ticks that it has already had, so the bus either waits for that too or restarts, with `Bus.new`. The depot can't tell a restarted bus's message from a late one. So if a good message is outdated by one that's stamped later than the clock, the newest is in doubt, and the bus stays stale until a message arrives that's newer than both. The limits are:
+- One late copy is enough for that, so a working bus can stay stale for up to a heartbeat after the clock has caught up. Its own display still gives times.
+- If the clock is more than `heartbeat_seconds + grace_seconds` behind the newest message, the next one is believed, even if it's a late one.
+- If all of a restarted bus's messages are lost or held up until the clock has caught up, its old guess is shown as live, as after any loss.
+
 Legs can be as short as a map has them. A route's true length is the sum of its legs' straight lines, and its true time is the sum of each one's length over its speed, and the stop times. At the end of every leg, `along` is within 1 m of the true length so far, as is the route's `meters`, and the timetable is within 1/8 s of the true time. The limit is that a leg takes at least 1/16 s. So each one that's driven in less, such as a repeated point or a meter at 60 km/h, can make the rest of the timetable up to 1/16 s later.
 
 Each message carries the predictor's whole state, so any one repairs a loss, and it's safe to send one again. Its last byte is a check that starts from `route.tag`, a hash of the route. Two routes share a tag once in 256 times, so see that yours differ if you rely on it to catch a mix-up. The radio has to deliver each message at its exact size, since one that's padded with zeros is refused. Messages aren't signed or encrypted. The format is at the top of core/wire.stet. It has changed once, so update the buses with the depot, which refuses a message in the first format as `:bad_check`.
@@ -78,7 +83,7 @@ A stop is the end of a leg that has a stop time, or the end of a route that isn'
 | `:passed` | The stop is behind, on a route that isn't a loop. |
 
 - Between stops, a stop is due after the timetable's time from where the bus is shown, with full waits on the way, rounded up to a second. The present pace doesn't count.
-- A bus reaches a stop at the first tick that it's at it, whether or not anyone asked then. Each message counts from the tick when it was sent, and repeated, outdated and refused ones change nothing.
+- A bus reaches a stop at the first tick that it's at it, whether or not anyone asked then. Each message counts from the tick when it was sent, and repeated, outdated and refused ones change no wait.
 - It's leaving once the stop time has passed since then, or now if that's later. Other stops are due by the timetable from that leaving, so drift doesn't move them.
 - If the guess drives on, and the very next message puts the bus back at the stop that it was last at, its wait doesn't start again.
 - A bus that's at a stop when it's first heard, or when it's heard again after being stale, may have waited already. It's leaving now.
@@ -115,11 +120,12 @@ Its limits are:
 These hold for every route, terms and position, if the bus and the depot have the same route, terms and clock. The laws about both sides are in core/proved.stet, and a route's true length and time are in core/truth.stet.
 
 Positions and messages:
-- If each message arrives in the tick that it's sent, then at every tick that the bus observes, the depot shows it as live, exactly at the bus's own guess, and within tolerance. At any other tick, a bus that's shown as live is still at its own guess.
+- If each message arrives in the tick that it's sent, and the clock only goes forward, then at every tick that the bus observes, the depot shows it as live, exactly at the bus's own guess, and within tolerance. At any other tick, a bus that's shown as live is still at its own guess.
+- If the clock is set back, by any amount and however often, and the bus restarts or doesn't, it may be stale instead. But whenever it's live at a tick that it observes, it's still at its own guess and within tolerance.
 - Whatever was lost before, the bus's latest message puts the two predictors in the same state, even if it's 9 hours late.
 - After the first message, a correction is sent exactly when the guess is too far off. Otherwise only a heartbeat is sent, exactly when it's due, and it changes no later guess.
 - A correction never puts a bus on a detour if any point of the timetable is within the tolerance with 2 m to spare, whatever pass it was on. The timetable has a point for each 1/16 s of the trip, so they're about a meter apart at 60 km/h, or up to twice that on a very short leg, and more on a faster one. A bus that's back from a detour keeps its plain coordinates until it needs a correction.
-- A bus is stale exactly when the newest message that the depot has is overdue. If the depot's clock is set back to before that message, the bus is stale too.
+- A bus is stale exactly when the newest message that the depot has is overdue, is stamped later than the clock, or is in doubt. A doubt begins exactly when a good message is outdated by one that's stamped later than the clock, and ends exactly when the depot believes one with another tick.
 - An older message never replaces a newer one, unless the depot's clock has been set back by more than `heartbeat_seconds + grace_seconds`. A refused message changes nothing.
 - A dead radio never looks alive. Once the heartbeat after its last message is overdue, the bus isn't shown as live, whichever of its messages arrive, however often and in whatever order. This covers messages that are up to 18 hours late.
 - A stale bus is shown at its own guess for the tick of the depot's newest message, with that tick, and that's within tolerance of where it then was.
@@ -130,8 +136,8 @@ Positions and messages:
 
 Forecasts:
 - A tracker only gives a time to a bus that it shows as live and on its route, and otherwise says which of unheard, stale or on a detour it is. It refuses exactly the numbers that aren't in `route.stops`.
-- While messages arrive in order, the bus and the depot give the same forecasts once the latest is in, even if it's 9 hours late. That's proved only for as long as neither side restarts. After a restart or a loss, they agree again once a new message shows the bus away from any stop.
-- Asking for a forecast changes nothing. Nor does a repeat of the newest message, or an outdated one.
+- While messages arrive in order, the bus and the depot give the same forecasts once the latest is in, even if it's 9 hours late. That's proved only for as long as neither side restarts and no message is in doubt. After a restart or a loss, they agree again once a new message shows the bus away from any stop.
+- Asking for a forecast changes nothing. Nor does a repeat of the newest message, or an outdated one, apart from putting the newest in doubt.
 - No time that a tracker gives is in the past.
 - A stop is never due before one that the bus will reach sooner. With no margin, it's always due later than now, and later than the bus leaves the stop that it's at. A margin can bring it forward by that many seconds.
 - On a route that isn't a loop, a stop is passed exactly when it's behind the bus. On a loop, none ever is.

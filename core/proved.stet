@@ -13,9 +13,9 @@ spec fn are_paired(bus: Bus, tracker: Tracker) -> Bool {
   identical(bus.route, tracker.route) and bus.terms == tracker.terms
 }
 
-// The two predictors are in the same state.
+// The two predictors are in the same state, and the depot has no reason to doubt it.
 spec fn are_in_step(bus: Bus, tracker: Tracker) -> Bool {
-  are_paired(bus, tracker) and bus.anchor == tracker.anchor
+  are_paired(bus, tracker) and bus.anchor == tracker.anchor and not tracker.is_in_doubt
 }
 
 // They also remember the same wait, which a loss can undo.
@@ -105,7 +105,7 @@ proof fn behind_by_timetable(tracker: Tracker, now: Tick, stop: Size) {
 
   spec stops = tracker.route.stops
   claim if tracker.course() is some(course)
-      and course.is_live(now)
+      and tracker.sighting(now) is :live(_)
       and course.step_at(now) is some(step) {
     from = if course.stop_at(now) is some(here) { stops[here].leaves } else { step }
     course.stop_at(now) == stop or is_behind(tracker, now, stop) == (stops[stop].arrives <= from)
@@ -208,7 +208,13 @@ pub fn recover(edit bus: Bus, edit tracker: Tracker, now: Tick, position: Point,
   proved require are_paired(bus, tracker), now <= arrives < now + (1 << 15)
   proved require has_no_news_after(tracker, now)
   claim fails == ((old bus).last_tick() is some(previous) and now <= previous)
-  claim if bus.anchor != (old bus).anchor { are_in_step(bus, tracker) }
+  claim are_paired(bus, tracker)
+  claim if bus.anchor != (old bus).anchor { bus.anchor == tracker.anchor }
+
+  // A doubt only outlasts a message that has the same tick as the depot's newest.
+  claim if bus.anchor != (old bus).anchor and tracker.is_in_doubt {
+    (old tracker).is_in_doubt and (old tracker).anchor?.tick == now
+  }
 
   // Their waits agree too if nothing was missed, or if a new message shows the bus at no stop.
   claim if are_in_step(old bus, old tracker) and wait_alike(old bus, old tracker) {

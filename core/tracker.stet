@@ -13,11 +13,15 @@ pub type Tracker {
   internal readonly anchor: Anchor? = none,
   // When the wait is over, if that message put the bus at a stop.
   internal readonly wait_ends: WaitEnd = 0,
+  // An older message arrived while the clock was behind that one. It may have been late, or from a
+  // bus that has restarted since the clock was set back, so neither can be shown as live.
+  internal readonly is_in_doubt: Bool = false,
 }
   claim if @anchor is some(anchor) { anchor.guess.fits(@route) }
 
 // What a good message turned out to be. An outdated one was sent before one that has already
-// arrived, and changes nothing.
+// arrived, and changes nothing, unless the clock is behind that one. Then the bus is stale until a
+// message arrives that's newer than both.
 pub type Receipt = correction | heartbeat | outdated
 
 // What the depot shows. A stale bus stays where its last message put it, and has that message's
@@ -32,11 +36,22 @@ pub fn Tracker.new(take route: Route, terms: Terms = Terms {}) -> Tracker {
 pub fn Tracker.receive(edit self, now: Tick, bytes: [u8]) -> Receipt fails Refused {
   spec horizon = now + (old @terms).heartbeat_seconds + (old @terms).grace_seconds
 
-  claim if fails or result is :outdated { identical(self, old self) }
+  claim if fails { identical(self, old self) }
   claim identical(@route, old @route) and @terms == old @terms
 
-  // A repeat of the newest message changes nothing, so it can't start a wait again.
-  claim if @anchor == old @anchor { identical(self, old self) }
+  // Neither an outdated message nor a repeat of the newest can move the bus or start a wait again.
+  claim if succeeds and result is :outdated { @anchor == old @anchor }
+  claim if @anchor == old @anchor {
+    identical(self, Tracker { ..old self, is_in_doubt: @is_in_doubt })
+  }
+
+  // A doubt begins when a message is outdated by one from the future. It lasts until the depot
+  // believes a message with another tick.
+  claim if succeeds {
+    @is_in_doubt
+      == ((result is :outdated and @anchor is some(newest) and newest.tick > now)
+        or (old @is_in_doubt and @anchor?.tick == (old @anchor)?.tick))
+  }
 
   // The depot only ever holds what a message said, with the tick at which that was sent.
   claim fails == not (wire.decode(old @route, bytes, now) succeeds)
@@ -68,9 +83,11 @@ pub fn Tracker.receive(edit self, now: Tick, bytes: [u8]) -> Receipt fails Refus
   // An anchor that's after `now` dates from before the depot's clock was set back. Keeping it
   // shuts out every message until the clock catches up, so it's dropped if that would take long.
   if @anchor is some(held) and report.anchor.tick < held.tick <= now + @terms.longest_silence() {
+    if held.tick > now { @is_in_doubt = true }
     return :outdated
   }
 
+  if @anchor?.tick != report.anchor.tick { @is_in_doubt = false }
   @wait_ends = @course()?.wait_ends_for(report.anchor) else report.anchor.tick
   @anchor = report.anchor
   match report.kind {
@@ -83,9 +100,10 @@ pub fn Tracker.receive(edit self, now: Tick, bytes: [u8]) -> Receipt fails Refus
 pub fn Tracker.sighting(self, now: Tick) -> Sighting {
   claim (result is :unheard) == (@anchor is none)
 
-  // A bus is stale exactly when its heartbeat is overdue.
+  // A bus is stale exactly when its heartbeat is overdue, or its newest message is in doubt.
   claim if @anchor is some(last) and last.tick <= now {
-    (result is :stale(_, _)) == (now > last.tick + @terms.heartbeat_seconds + @terms.grace_seconds)
+    (result is :stale(_, _))
+      == (now > last.tick + @terms.heartbeat_seconds + @terms.grace_seconds or @is_in_doubt)
   }
 
   // If the clock is set back to before the newest message, that's no sign of life.
@@ -103,7 +121,7 @@ pub fn Tracker.sighting(self, now: Tick) -> Sighting {
   anchor = @anchor else return :unheard
 
   // Silence is counted from when the message was sent, so a late one can't revive a dead radio.
-  if 0 <= now - anchor.tick <= @terms.longest_silence() {
+  if 0 <= now - anchor.tick <= @terms.longest_silence() and not @is_in_doubt {
     :live(anchor.predict(@route, now).place(@route))
   } else {
     :stale(anchor.guess.place(@route), anchor.tick)
@@ -132,8 +150,14 @@ pub fn Tracker.forecast(self, now: Tick, stop: Int) -> Forecast fails NoSuchStop
   claim never allocates
   claim terminates
 
-  number = checked_stop(@route, stop)
-  forecast_for(@course() else return :unheard, now, number)
+  @forecast_of(now, checked_stop(@route, stop))
+}
+
+internal fn Tracker.forecast_of(self, now: Tick, stop: Size) -> Forecast {
+  require stop < @route.stops.size
+
+  course = @course() else return :unheard
+  if @is_in_doubt { :stale } else { forecast_for(course, now, stop) }
 }
 
 // Whether this is what another tracker would be with no margin.

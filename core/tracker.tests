@@ -69,7 +69,34 @@ test "an older message doesn't replace a newer one when the clock is set back a 
   var tracker = Tracker.new(corner())
   _ = tracker.receive(1010, message(1010, 600))
   expect tracker.receive(1009, message(1005, 100)) == :outdated
+  expect tracker.sighting(1020) == :stale(place(600), 1010)
+}
+
+test "an older message causes no doubt once the clock has caught up" {
+  var tracker = Tracker.new(corner())
+  _ = tracker.receive(1010, message(1010, 600))
+  expect tracker.receive(1010, message(1005, 100)) == :outdated
   expect tracker.sighting(1020) == :live(place(700))
+}
+
+test "nor does a refused one" {
+  var tracker = Tracker.new(corner())
+  _ = tracker.receive(1010, message(1010, 600))
+  expect tracker.receive(1009, message(1010, 600)) fails :ahead_of_clock
+  expect tracker.receive(1009, [1, 2, 3, 4, 5, 6]) fails :bad_check
+  expect tracker.sighting(1020) == :live(place(700))
+}
+
+test "only a message that's newer than both ends a doubt" {
+  var tracker = Tracker.new(corner())
+  _ = tracker.receive(1010, message(1010, 600))
+  _ = tracker.receive(1009, message(1005, 100))
+  _ = tracker.receive(1020, message(each(1005, 1009, 1010), 600))
+  expect tracker.sighting(1020) == :stale(place(600), 1010)
+  _ = tracker.receive(1020, message(1010, 300))
+  expect tracker.sighting(1020) == :stale(place(300), 1010)
+  _ = tracker.receive(1020, message(1011, 300))
+  expect tracker.sighting(1020) == :live(place(390))
 }
 
 test "a clock that's set back shuts messages out for no longer than a bus may be silent" {
@@ -77,4 +104,5 @@ test "a clock that's set back shuts messages out for no longer than a bus may be
   _ = tracker.receive(1000, message(1000, 600))
   expect tracker.receive(930, message(930, 100)) == :outdated
   expect tracker.receive(929, message(929, 100)) == :correction
+  expect tracker.sighting(929) == :live(place(100))
 }

@@ -38,6 +38,17 @@ test "so is one that doesn't restart, if an old message arrives while the clock 
   }
 }
 
+test "a bus that was only stale because of a doubt goes on with its wait" {
+  var pair = Pair.new(route_l())
+  first = try pair.bus.observe(0, at(0, 0))
+  _ = pair.tracker.receive(0, first.bytes())
+  for now in 1..=130 { pair.observe(now, 10 * min(now, 100), 0) }
+  _ = pair.tracker.receive(110, first.bytes())
+  expect pair.tracker.forecast(130, 0) == :stale
+  for now in 131..=180 { pair.observe(now, 1000, 0) }
+  expect pair.forecasts(180) == [:at_stop(217), :due(317)]
+}
+
 // The bus restarts at random, and whenever the clock is set back. Each message arrives at once.
 test "on any clock, a bus is live exactly when its last message is known to be the newest" (
   seed: u32,
