@@ -57,13 +57,25 @@ fn Model.nearest(self, now: Int) -> Int? {
   if @is_live(now) and least <= @terms.tolerance { distances.find(least) } else { none }
 }
 
+// Whether the bus is shown on a detour, or up to twice the tolerance past a stop.
+fn Model.may_come_back(self, now: Int, stop: Int) -> Bool {
+  along = @route.spot_at(@step(now) else return true).along
+  laps = if @route.is_loop { 1 } else { 0 }
+  any lap in 0..=laps {
+    0 <= along + lap * @route.meters - @stops[stop].along <= 2 * @terms.tolerance
+  }
+}
+
 // Has to be called for every tick, with what was sent in it.
 fn Model.tick(edit self, now: Int, message: Anchor?) {
   (was_live, was_at) = (@is_live(now), @here)
   if message is not none { @newest = message }
   @here = @nearest(now)
   stop = @here else {
-    if message is not none { @last_visit = none }
+    if message is not none and @last_visit is some(visit) {
+      if not was_live or not @may_come_back(now, visit.stop) { @last_visit = none }
+    }
+
     return
   }
 

@@ -7,6 +7,7 @@ import ./predictor { Tick }
 import ./route { Route, stop_is_on_one_side }
 import ./terms { Terms }
 import ./tracker { Sighting, Tracker }
+import ./wire
 
 // The depot has the bus's route and terms.
 spec fn are_paired(bus: Bus, tracker: Tracker) -> Bool {
@@ -152,6 +153,34 @@ pub proof fn due_after_leaving(tracker: Tracker, now: Tick, here: Size, other: S
       and tracker.forecast(now, other) is :due(tick) {
     leaving < tick + tracker.terms.margin_seconds
   }
+}
+
+// Whether some bytes are a good message that was sent at a tick.
+spec fn is_sent_at(tracker: Tracker, bytes: [u8], tick: Tick) -> Bool {
+  wire.decode(tracker.route, bytes, tick) returns report and report.anchor.tick == tick
+}
+
+// A bus is at a stop, a message in the next tick puts it on a detour, and a later one puts it back
+// before it's stale. It's leaving when it was going to, or now if that has passed.
+pub fn come_back(
+  edit tracker: Tracker,
+  stop: Size,
+  left: Tick,
+  away: [u8],
+  now: Tick,
+  back: [u8],
+) -> ProofOnly<Bool> {
+  proved require stop < tracker.route.stops.size, 0 < left <= now
+  proved require is_sent_at(tracker, away, left), is_sent_at(tracker, back, now)
+  claim succeeds and result
+
+  :at_stop(leaving) = tracker.forecast(left - 1, stop) else return proof_only(true)
+  if tracker.sighting(left) is not :live(_) { return proof_only(true) }
+  _ = tracker.receive(left, away)
+  if tracker.forecast(now, stop) is not :on_detour { return proof_only(true) }
+  _ = tracker.receive(now, back)
+  after = tracker.forecast(now, stop)
+  proof_only(if after is :at_stop(tick) { tick == max(leaving, now) })
 }
 
 // A new bus or tracker with no margin is the plain twin of one that has the same terms with any.

@@ -1,6 +1,7 @@
 // When a wait at a stop goes on and when it starts again, through the package's public calls.
-import surprises { Route }
-import ../core/samples { at, leg, route_l }
+import random
+import surprises { Route, Terms }
+import ../core/samples { at, leg, route_b, route_l }
 import ./pair { Pair }
 
 // A bus that has kept to the timetable as far as a stop at (1000, 0), and waited up to a tick.
@@ -32,4 +33,34 @@ test "nor does a heartbeat that shows a guess that has just driven on" {
   expect pair.forecasts(240)[0] == :passed
   pair.observe(241, 1005, 0)
   expect pair.forecasts(241) == [:at_stop(241), :due(341)]
+}
+
+// The bus keeps to the timetable as far as its first stop. It then takes detours of any length,
+// from any tick, before or after its wait is over.
+test "a bus that leaves a stop for a detour, and comes straight back, keeps its time of leaving" (
+  seed: u32,
+) {
+  var rng = random.new(seed)
+  route = if rng.chance(0.5) { route_l() } else { route_b() }
+  terms = Terms { tolerance: rng.between(10, 50), heartbeat_seconds: u32(rng.between(1, 90)) }
+  x = route.stops[0].point.x
+  var pair = Pair.new(route, terms), now = x / 10
+  for tick in 0..=now { pair.observe(tick, 10 * tick, 0) }
+  :at_stop(leaving) = pair.forecasts(now)[0] else panic("it's at its first stop")
+
+  for _ in 0..10 {
+    for _ in 0..rng.between(1, [1, 5, 100][rng.below(3)]) {
+      now += 1
+      pair.observe(now, x + rng.between(-40, 40), 2 * terms.tolerance + rng.between(1, 40))
+      expect pair.forecasts(now)[0] == :on_detour
+    }
+
+    now += 1
+    pair.observe(now, x, 0)
+    expect pair.forecasts(now)[0] == :at_stop(max(leaving, now))
+    for _ in 0..rng.below(30) {
+      now += 1
+      pair.observe(now, x, 0)
+    }
+  }
 }
