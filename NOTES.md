@@ -18,10 +18,11 @@
 10. A bus that missed the update of the format is never shown in the wrong place, since a depot refuses every message in the first format for its route.
 11. The timetable and `along` don't drift from the truth, however many legs a route has, apart from the limit for very quick legs in README.md.
 12. Only a bus that's live and on its route is ever given a time.
-13. While messages arrive, the bus and the depot give exactly the same forecasts, however often or seldom either is asked, unless a clock that was set back has the depot showing the bus as stale.
+13. While messages arrive, the bus and the depot give exactly the same forecasts, however often or seldom either is asked, unless a clock that was set back has the depot showing the bus as stale. After a loss, they agree again once a message shows the bus on its route and more than twice the tolerance from every stop.
 14. No forecast's time is in the past, and a stop is never due before one that the bus will reach sooner.
 15. A forecast stays quick on the largest route and after the longest silence.
 16. A margin changes no message and no position, and never makes a time later. A margin of 0 changes nothing.
+17. A live bus that leaves a stop for a detour, and comes straight back, never starts its wait again.
 
 ## Other rules
 - A distance that's exactly the tolerance is within it.
@@ -47,7 +48,7 @@
 - If the depot's clock is set back to more than `heartbeat_seconds + grace_seconds` before a bus's newest message, the next message is believed even if it's older, despite rule 5, since the bus may have restarted on the new clock. That also ends a doubt from a shorter set-back.
 - A message replaces the old guess in the tick that it's sent, so the old guess reaches no stop in that tick.
 - The stop that a bus was last at may be one that only its guess reached. A stop that the guess passes between two ticks doesn't count, and nor does leaving a stop and getting round to it again between two ticks.
-- A heartbeat counts as "the very next message". So if one shows the bus away from its stop, a correction that puts it back starts its wait again. So does coming back from a detour.
+- A heartbeat counts as a message in between, like a correction. One that shows the bus at another stop makes that the stop that it was last at, however near the two are.
 - For a wait, whether a bus has been stale goes by when its messages were sent. One whose next message is sent in the very tick that it goes stale has been. One that only looked stale while a message was on its way, or while its newest was in doubt, hasn't been. One whose older message is believed after the clock is set back has.
 - If two different messages have the same tick, as when a bus restarts, the second to arrive counts as the next message. It isn't newer, so it doesn't end a doubt.
 - Of several stops with the same `along`, a bus is only ever at the first. On a loop, the start and the end have the same `along` for this.

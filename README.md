@@ -85,7 +85,7 @@ A stop is the end of a leg that has a stop time, or the end of a route that isn'
 - Between stops, a stop is due after the timetable's time from where the bus is shown, with full waits on the way, rounded up to a second. The present pace doesn't count.
 - A bus reaches a stop at the first tick that it's at it, whether or not anyone asked then. Each message counts from the tick when it was sent, and repeated, outdated and refused ones change no wait.
 - It's leaving once the stop time has passed since then, or now if that's later. Other stops are due by the timetable from that leaving, so drift doesn't move them.
-- If the guess drives on, and the very next message puts the bus back at the stop that it was last at, its wait doesn't start again.
+- If a message puts the bus back at the stop that it was last at, its wait doesn't start again. That holds even with messages in between, if each showed it on a detour, or past that stop by no more than twice the tolerance, going by `along` and forward round a loop. Any other message, or having been stale, ends that.
 - A bus that's at a stop when it's first heard, or when it's heard again after being stale, may have waited already. It's leaving now.
 
 A rider who gets to the stop at the due time often finds that the bus has gone. To show due times a little early, set `margin_seconds` in the terms, to anything from 0 to 65,535. With a margin of 30, the stops in the example are due at 140 and 220.
@@ -99,10 +99,12 @@ A board has a `Row` for each bus and each stop of its route that's within the ra
 The limits are:
 - A guess that drives on shows a waiting bus as gone until it's corrected.
 - Stops that are close together can be mixed up, which restarts a wait.
-- A whole lap with no message doesn't start a wait again. On a loop with one stop, a bus can get round ahead of its guess, and if its very next message puts it at that stop, it's taken to have been there all along.
-- After a loss, the two sides' forecasts can differ until a message shows the bus away from any stop. A message that's overtaken by a newer one counts as lost.
+- One bad position still restarts a wait if it shows the bus on its route and short of the stop by more than the tolerance, or past it by more than twice that. On a street that's driven both ways, one that looks like a turn can put the bus at the stop of the other pass, with a new wait. So can a detour that comes back across the return lane.
+- A detour of any length keeps a wait. So a bus that rejoins its route at the stop that it left, even a whole trip later, is given no new one.
+- A whole lap with no message doesn't start a wait again. On a loop with one stop, a bus can get round ahead of its guess, and if a message puts it at that stop before any has shown it elsewhere on the loop, it's taken to have been there all along.
+- After a loss, the two sides' forecasts can differ until a message shows the bus on its route and more than twice the tolerance from every stop. A message that's overtaken by a newer one counts as lost.
 
-A forecast takes about 40 ns on a route of 10,000 stops, and about 3 µs there after the longest silence that the terms allow. A board looks at every stop of every route. A message takes longer, on both sides, if it puts the bus at a stop and the old guess has just jumped over many in a row between its ticks. That needs a tolerance of less than a tick's driving and stops of 1 s, and costs about 1 µs for each.
+A forecast takes about 40 ns on a route of 10,000 stops, and about 3 µs there after the longest silence that the terms allow. A board looks at every stop of every route. A message takes longer, on both sides, if it puts the bus near a stop or on a detour, and the old guess has just jumped over many in a row between its ticks. That needs a tolerance of less than a tick's driving and stops of 1 s, and costs about 1 µs for each.
 
 ## Where a route passes a place more than once
 On a street that's driven both ways, a position fits two passes, each with its own `along`. The rule is:
@@ -136,8 +138,9 @@ Positions and messages:
 
 Forecasts:
 - A tracker only gives a time to a bus that it shows as live and on its route, and otherwise says which of unheard, stale or on a detour it is. It refuses exactly the numbers that aren't in `route.stops`.
-- While messages arrive in order, the bus and the depot give the same forecasts once the latest is in, even if it's 9 hours late. That's proved only for as long as neither side restarts and no message is in doubt. After a restart or a loss, they agree again once a new message shows the bus away from any stop.
+- While messages arrive in order, the bus and the depot give the same forecasts once the latest is in, even if it's 9 hours late. That's proved only for as long as neither side restarts and no message is in doubt. After a restart or a loss, they agree again once a new message shows the bus on its route and more than twice the tolerance from every stop.
 - Asking for a forecast changes nothing. Nor does a repeat of the newest message, or an outdated one, apart from putting the newest in doubt.
+- If a tracker has a bus at a stop in one tick, and a message puts it on a detour in the next, then a message that puts it back leaves its time of leaving as it was, or makes it now if that has passed. That holds for any number of messages on the detour, if each arrives in the tick that it's sent and the bus stays live. Keeping a wait after the guess has left the stop is only tested.
 - No time that a tracker gives is in the past.
 - A stop is never due before one that the bus will reach sooner. With no margin, it's always due later than now, and later than the bus leaves the stop that it's at. A margin can bring it forward by that many seconds.
 - On a route that isn't a loop, a stop is passed exactly when it's behind the bus. On a loop, none ever is.

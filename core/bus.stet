@@ -1,5 +1,5 @@
 // The bus's side, which decides when the depot has to be told something.
-import ./course { Course, WaitEnd }
+import ./course { Course, Wait, wait_fits }
 import ./forecast { Forecast, NoSuchStop, checked_stop, forecast_for }
 import ./point { Point, are_close }
 import ./predictor { Anchor, Guess, Pace, Place, Tick, usual_pace }
@@ -17,14 +17,15 @@ pub type Bus {
   pub readonly terms: Terms,
   // What the last message said.
   internal readonly anchor: Anchor? = none,
-  // When the wait is over, if that message put the bus at a stop.
-  internal readonly wait_ends: WaitEnd = 0,
+  // The wait that goes with that message.
+  internal readonly wait: Wait? = none,
   // The latest positions, newest first.
   trail: [Fix; trail_size]? = none,
   // The pass that the bus is driving. During a detour, it's the one that it left.
   track: Track? = none,
 }
   claim if @track is some(track) { track.fits(@route) }
+  claim wait_fits(@wait, @route)
   claim if @anchor is some(anchor) {
     anchor.guess.fits(@route) and @last_tick() is some(last) and anchor.tick <= last
   }
@@ -70,7 +71,7 @@ pub fn Bus.observe(edit self, now: Tick, position: Point) -> Message? fails OutO
   }
 
   // The predictor only changes by a message, which says all of its new state.
-  claim if succeeds and result is none { @anchor == old @anchor and @wait_ends == old @wait_ends }
+  claim if succeeds and result is none { @anchor == old @anchor and @wait == old @wait }
   claim if succeeds and result is some(message) {
     @anchor is some(anchor)
       and anchor.tick == now
@@ -92,7 +93,7 @@ pub fn Bus.observe(edit self, now: Tick, position: Point) -> Message? fails OutO
 
   @trail = extended(@trail, Fix { tick: now, position })
   needed = Report { kind: try kind, anchor: Anchor { tick: now, guess } }
-  @wait_ends = @course()?.wait_ends_for(needed.anchor) else now
+  @wait = @course()?.wait_for(needed.anchor)
   @anchor = needed.anchor
   wire.encode(@route, needed)
 }
@@ -123,7 +124,7 @@ internal spec fn Bus.is_plain_twin_of(self, other: Bus) -> Bool {
 }
 
 fn Bus.course(self) -> Course? {
-  Course { route: @route, terms: @terms, anchor: try @anchor, wait_ends: @wait_ends }
+  Course { route: @route, terms: @terms, anchor: try @anchor, wait: @wait }
 }
 
 internal fn Bus.last_tick(self) -> Tick? { (try @trail)[0].tick }

@@ -9,14 +9,22 @@ import ./terms { Terms }
 // A tick, with up to a stop time added.
 internal type WaitEnd = Int where 0 <= it < (1 << 48) + (1 << 16)
 
+// A bus's wait at the stop with this number, and when that's over, which may be in the past.
+internal data Wait { stop: Size, ends: WaitEnd }
+
+internal spec fn wait_fits(wait: Wait?, route: Route) -> Bool {
+  if wait is some(known) { known.stop < route.stops.size } else { true }
+}
+
 // What a bus's newest message implies for the ticks from then on.
 internal data Course {
   route: read Route,
   terms: Terms,
   anchor: Anchor,
-  // If the message put the bus at a stop, this is when its wait there is over, which may be in the
-  // past. It's all that has to be remembered of earlier messages.
-  wait_ends: WaitEnd,
+  // The wait at the stop that the message put the bus at, or at one that it may yet be put back at.
+  // It's all that has to be remembered of earlier messages. A bus that's at a stop with none may
+  // have waited already.
+  wait: Wait?,
 }
 
 // A message is news from the tick that it's sent, until the next is overdue.
@@ -51,27 +59,56 @@ internal fn Course.wait_ends_at(self, now: Tick, stop: Size) -> WaitEnd {
   require @anchor.tick <= now, stop < @route.stops.size
 
   reached = @there_since(now)
-  if reached == @anchor.tick { @wait_ends } else { reached + @route.stops[stop].stop_seconds }
+  if reached > @anchor.tick { return reached + @route.stops[stop].stop_seconds }
+  @wait?.ends else @anchor.tick
 }
 
-// Returns the `wait_ends` that goes with the next message.
-internal fn Course.wait_ends_for(self, next: Anchor) -> WaitEnd {
+// Returns the `wait` that goes with the next message.
+internal fn Course.wait_for(self, next: Anchor) -> Wait? {
   require next.guess.fits(@route)
-  claim never panics
+  proved require wait_fits(@wait, @route)
+  claim wait_fits(result, @route)
 
-  if next == @anchor { return @wait_ends }
-  along = next.guess.place(@route).along else return next.tick
-  stop = @route.stop_at(along, @terms.tolerance) else return next.tick
-
-  // A bus that has been stale may have waited already.
-  if not @is_live(next.tick) { return next.tick }
-
-  // The next message takes over in its own tick. A bus that restarts may send two in one tick.
-  if @last_at_stop(max(next.tick - 1, @anchor.tick)) is some(tick) and @stop_at(tick) == stop {
-    return @wait_ends_at(tick, stop)
+  // A new message that's well away from every stop leaves nothing to remember.
+  claim if next != @anchor
+      and next.guess.place(@route).along is some(along)
+      and @route.stop_at(along, 2 * @terms.tolerance) is none {
+    result is none
   }
 
-  next.tick + @route.stops[stop].stop_seconds
+  claim never panics
+
+  if next == @anchor { return @wait }
+
+  // A bus that has been stale may have waited already.
+  if not @is_live(next.tick) { return none }
+
+  // The next message takes over in its own tick. A bus that restarts may send two in one tick.
+  before = max(next.tick - 1, @anchor.tick)
+  along = next.guess.place(@route).along else return @last_wait(before)
+
+  // Most messages are far from any stop, and need no search.
+  reach = 2 * @terms.tolerance
+  if @route.stop_at(along, reach) is none { return none }
+
+  last = @last_wait(before)
+  if @route.stop_at(along, @terms.tolerance) is some(stop) {
+    if last?.stop == stop { return last }
+    return Wait { stop, ends: next.tick + @route.stops[stop].stop_seconds }
+  }
+
+  if @route.is_just_past((try last).stop, along, reach) { last } else { none }
+}
+
+// Returns the wait at the stop that the bus was last at, as of a tick, unless that's forgotten.
+fn Course.last_wait(self, now: Tick) -> Wait? {
+  require @anchor.tick <= now
+
+  if @last_at_stop(now) is some(tick) and @stop_at(tick) is some(stop) {
+    return Wait { stop, ends: @wait_ends_at(tick, stop) }
+  }
+
+  @wait
 }
 
 // Returns the last tick, from the message's up to this one, at which the bus was at any stop.

@@ -7,7 +7,12 @@ fn on_route(tick: Tick, step: Step, pace: Pace = usual_pace) -> Anchor {
 
 // The course of a bus that's first heard with this message.
 fn first_heard(route: Route, anchor: Anchor, terms: Terms = Terms {}) -> Course {
-  Course { route, terms, anchor, wait_ends: anchor.tick }
+  Course { route, terms, anchor, wait: none }
+}
+
+// Returns when the wait at stop 0 is over, after a message that puts the bus there.
+fn Course.wait_ends_for(self, next: Anchor) -> WaitEnd {
+  Course { ..self, anchor: next, wait: @wait_for(next) }.wait_ends_at(next.tick, 0)
 }
 
 // Route A's timetable gets to stop 0 at this step.
@@ -29,7 +34,8 @@ test "a wait goes on across a loop's start" {
 
 test "a message that puts the bus back keeps its wait, unless it's overdue" {
   route = route_a()
-  course = Course { ..first_heard(route, on_route(100, at_first_stop)), wait_ends: 120 }
+  wait = Wait { stop: 0, ends: 120 }
+  course = Course { ..first_heard(route, on_route(100, at_first_stop)), wait }
   expect course.wait_ends_for(on_route(each(100, 110, 130, 170), at_first_stop)) == 120
   expect course.wait_ends_for(on_route(171, at_first_stop)) == 171
 }

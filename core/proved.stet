@@ -20,7 +20,7 @@ spec fn are_in_step(bus: Bus, tracker: Tracker) -> Bool {
 }
 
 // They also remember the same wait, which a loss can undo.
-spec fn wait_alike(bus: Bus, tracker: Tracker) -> Bool { bus.wait_ends == tracker.wait_ends }
+spec fn wait_alike(bus: Bus, tracker: Tracker) -> Bool { bus.wait == tracker.wait }
 
 // The depot has no news from after a tick.
 spec fn has_no_news_after(tracker: Tracker, last: Tick) -> Bool {
@@ -155,32 +155,37 @@ pub proof fn due_after_leaving(tracker: Tracker, now: Tick, here: Size, other: S
   }
 }
 
-// Whether some bytes are a good message that was sent at a tick.
-spec fn is_sent_at(tracker: Tracker, bytes: [u8], tick: Tick) -> Bool {
-  wire.decode(tracker.route, bytes, tick) returns report and report.anchor.tick == tick
+// Whether a bus is at a stop and leaving at a tick, or is on a detour and remembers that.
+spec fn is_leaving(tracker: Tracker, now: Tick, stop: Size, leaving: Int) -> Bool {
+  stop < tracker.route.stops.size and match tracker.forecast_of(now, stop) {
+    :at_stop(tick) => tick == leaving
+    :on_detour =>
+      tracker.wait is some(wait) and wait.stop == stop and max(wait.ends, now) == leaving
+    else => false
+  }
 }
 
-// A bus is at a stop, a message in the next tick puts it on a detour, and a later one puts it back
-// before it's stale. It's leaving when it was going to, or now if that has passed.
-pub fn come_back(
-  edit tracker: Tracker,
-  stop: Size,
-  left: Tick,
-  away: [u8],
-  now: Tick,
-  back: [u8],
-) -> ProofOnly<Bool> {
-  proved require stop < tracker.route.stops.size, 0 < left <= now
-  proved require is_sent_at(tracker, away, left), is_sent_at(tracker, back, now)
-  claim succeeds and result
+// A live bus's next message puts it on a detour, keeps it on one or puts it back at its stop. It's
+// leaving when it was going to, or now if that has passed. So no detour starts a wait again,
+// however many messages it takes.
+pub fn come_back(edit tracker: Tracker, now: Tick, bytes: [u8], stop: Size, leaving: Int) {
+  proved require now > 0 and is_leaving(tracker, now - 1, stop, leaving)
+  proved require tracker.sighting(now) is :live(_)
+  proved require wire.decode(tracker.route, bytes, now) returns report and report.anchor.tick == now
+  claim succeeds
+  claim if tracker.forecast(now, stop) is :on_detour | :at_stop(_) {
+    is_leaving(tracker, now, stop, max(leaving, now))
+  }
 
-  :at_stop(leaving) = tracker.forecast(left - 1, stop) else return proof_only(true)
-  if tracker.sighting(left) is not :live(_) { return proof_only(true) }
-  _ = tracker.receive(left, away)
-  if tracker.forecast(now, stop) is not :on_detour { return proof_only(true) }
-  _ = tracker.receive(now, back)
-  after = tracker.forecast(now, stop)
-  proof_only(if after is :at_stop(tick) { tick == max(leaving, now) })
+  _ = tracker.receive(now, bytes)
+}
+
+// Nor is the wait forgotten between a detour's messages.
+pub proof fn stay_away(tracker: Tracker, before: Tick, now: Tick, stop: Size, leaving: Int) {
+  require before <= now, is_leaving(tracker, before, stop, leaving)
+  claim if tracker.forecast(now, stop) is :on_detour {
+    is_leaving(tracker, now, stop, max(leaving, now))
+  }
 }
 
 // A new bus or tracker with no margin is the plain twin of one that has the same terms with any.
@@ -232,6 +237,11 @@ pub proof fn twins_forecast(plain: Tracker, early: Tracker, now: Tick, stop: Siz
   }
 }
 
+spec fn is_clear_of_stops(bus: Bus, now: Tick) -> Bool {
+  along = bus.guess(now)?.along else return false
+  bus.route.stop_at(along, 2 * bus.terms.tolerance) is none
+}
+
 // Whatever the depot has missed, one message puts it back in step, even if it's hours late.
 pub fn recover(edit bus: Bus, edit tracker: Tracker, now: Tick, position: Point, arrives: Tick) {
   proved require are_paired(bus, tracker), now <= arrives < now + (1 << 15)
@@ -245,12 +255,13 @@ pub fn recover(edit bus: Bus, edit tracker: Tracker, now: Tick, position: Point,
     (old tracker).is_in_doubt and (old tracker).anchor?.tick == now
   }
 
-  // Their waits agree too if nothing was missed, or if a new message shows the bus at no stop.
+  // Their waits agree too if nothing was missed, or if a new message shows the bus on its route
+  // and more than twice the tolerance from every stop.
   claim if are_in_step(old bus, old tracker) and wait_alike(old bus, old tracker) {
     wait_alike(bus, tracker)
   }
 
-  claim if tracker.anchor != (old tracker).anchor and tracker.course()?.stop_at(now) is none {
+  claim if tracker.anchor != (old tracker).anchor and is_clear_of_stops(bus, now) {
     wait_alike(bus, tracker)
   }
 

@@ -50,7 +50,7 @@ fn Stretch.stop(self, stop_seconds: u16) -> Stop {
 
 // Returns the number of the stop that's nearest to a distance along the route, if it's within the
 // tolerance. A tie goes to the lower number.
-internal fn Route.stop_at(self, along: Int, tolerance: Meters) -> Size? {
+internal fn Route.stop_at(self, along: Int, tolerance: Size) -> Size? {
   require 0 <= along <= @meters
   claim if result is none {
     every other in 0..@stops.size { @meters_from_stop(other, along) > tolerance }
@@ -93,6 +93,15 @@ fn Route.stops_before(self, along: Int) -> Size {
 fn Route.meters_from_stop(self, number: Size, along: Int) -> Int {
   apart = (along - @stops[number].along).abs()
   if @is_loop { min(apart, @meters - apart) } else { apart }
+}
+
+// Whether a distance along the route is past a stop by no more than some meters. On a loop, that
+// may be across the start.
+internal fn Route.is_just_past(self, number: Size, along: Int, meters: Size) -> Bool {
+  require number < @stops.size, 0 <= along <= @meters
+
+  past = along - @stops[number].along
+  if past >= 0 { past <= meters } else { @is_loop and past + @meters <= meters }
 }
 
 // Returns the timetable's time from a step to a stop, rounded up, or none if it won't come again.

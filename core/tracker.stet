@@ -1,5 +1,5 @@
 // The depot's side. It keeps a Tracker for each bus.
-import ./course { Course, WaitEnd }
+import ./course { Course, Wait, wait_fits }
 import ./forecast { Forecast, NoSuchStop, checked_stop, forecast_for }
 import ./predictor { Anchor, Place, Tick }
 import ./route { Route }
@@ -11,13 +11,14 @@ pub type Tracker {
   pub readonly terms: Terms,
   // What the newest message said.
   internal readonly anchor: Anchor? = none,
-  // When the wait is over, if that message put the bus at a stop.
-  internal readonly wait_ends: WaitEnd = 0,
+  // The wait that goes with that message.
+  internal readonly wait: Wait? = none,
   // An older message arrived while the clock was behind that one. It may have been late, or from a
   // bus that has restarted since the clock was set back, so neither can be shown as live.
   internal readonly is_in_doubt: Bool = false,
 }
   claim if @anchor is some(anchor) { anchor.guess.fits(@route) }
+  claim wait_fits(@wait, @route)
 
 // What a good message turned out to be. An outdated one was sent before one that has already
 // arrived, and changes nothing, unless the clock is behind that one. Then the bus is stale until a
@@ -88,7 +89,7 @@ pub fn Tracker.receive(edit self, now: Tick, bytes: [u8]) -> Receipt fails Refus
   }
 
   if @anchor?.tick != report.anchor.tick { @is_in_doubt = false }
-  @wait_ends = @course()?.wait_ends_for(report.anchor) else report.anchor.tick
+  @wait = @course()?.wait_for(report.anchor)
   @anchor = report.anchor
   match report.kind {
     :correction => :correction
@@ -166,5 +167,5 @@ internal spec fn Tracker.is_plain_twin_of(self, other: Tracker) -> Bool {
 }
 
 internal fn Tracker.course(self) -> Course? {
-  Course { route: @route, terms: @terms, anchor: try @anchor, wait_ends: @wait_ends }
+  Course { route: @route, terms: @terms, anchor: try @anchor, wait: @wait }
 }

@@ -2,7 +2,7 @@
 import random
 import surprises { Route, Terms }
 import ../core/samples { at, leg, route_b, route_l }
-import ./pair { Pair }
+import ./pair { Pair, seen_once }
 
 // A bus that has kept to the timetable as far as a stop at (1000, 0), and waited up to a tick.
 fn waited_until(last: Int, route: Route = route_l()) -> Pair {
@@ -63,4 +63,38 @@ test "a bus that leaves a stop for a detour, and comes straight back, keeps its 
       pair.observe(now, x, 0)
     }
   }
+}
+
+test "a wait lasts through any mix of detours and positions just past its stop" {
+  (far, leaving) = each((1060, 217), (1061, 324))
+  var pair = waited_until(199)
+  for ticks, (x, y) in [(1000, 35), (far, 0), (1060, 100), (1040, 0), (1000, 0)] {
+    pair.observe(200 + ticks, x, y)
+  }
+
+  expect pair.forecasts(204) == [:at_stop(leaving), :due(leaving + 100)]
+}
+
+test "past a stop goes forward round a loop" {
+  (x, leaving) = each((60, 12), (61, 132))
+  route = Route.new(at(0, 0), [leg(500, 0), leg(0, 500), leg(0, 0, 120)])
+  var pair = seen_once(route, 10, 0, 0)
+  pair.observe(11, x, 0)
+  pair.observe(12, 0, 0)
+  expect pair.forecasts(12) == [:at_stop(leaving)]
+}
+
+test "a wait is forgotten if the bus is stale before its detour" {
+  (left, leaving) = each((190, 217), (191, 312))
+  var pair = waited_until(120)
+  pair.observe(left, 1000, 100)
+  pair.observe(left + 1, 1000, 0)
+  expect pair.forecasts(left + 1)[0] == :at_stop(leaving)
+}
+
+test "after a loss, the sides agree once a message is over twice the tolerance from every stop" {
+  var pair = waited_until(149)
+  _ = pair.bus.observe(150, at(500, 0))
+  for ticks, x in [1061, 1000] { pair.observe(151 + ticks, x, 0) }
+  expect pair.forecasts(152) == [:at_stop(272), :due(372)]
 }
