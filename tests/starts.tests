@@ -1,0 +1,30 @@
+// Which pass a bus's first position belongs to, through the package's public calls.
+import surprises { Route }
+import ../core/samples { at, leg }
+import ./pair { Pair, seen_once }
+
+// It goes round a block, and then through its start and along its first street again.
+fn through_start() -> Route {
+  block = [leg(1000, 0, 20), leg(1000, 400), leg(0, 400, 20), leg(0, 0)]
+  Route.new(at(0, 0), block + [leg(1000, 0), leg(2000, 0)])
+}
+
+fn Pair.along(self, now: Int) -> Int { @bus.guess(now)?.along else panic("it's on the route") }
+
+test "a bus at the start of its route has all its stops ahead, even if it has restarted" {
+  var pair = Pair.new(through_start())
+  if each(false, true) {
+    pair.observe(0, 0, 200)
+    pair.restart_bus()
+  }
+
+  pair.observe(0, 0, 0)
+  expect pair.along(0) <= 1 and pair.forecasts(0) == [:due(100), :due(260), :due(520)]
+  for now in 1..=100 { pair.observe(now, 10 * now, 0) }
+  expect pair.forecasts(100)[0] == :at_stop(117)
+}
+
+test "so has one within the tolerance of the start, but not one that's farther" {
+  expect seen_once(through_start(), 0, 0, 20).along(0) <= 1
+  expect seen_once(through_start(), 0, 0, 31).along(0) == 2769
+}
