@@ -235,6 +235,34 @@ test "a bus that drives its route is corrected to where it is, however it waits 
   }
 }
 
+// The route comes back through its start from any direction, in a lane that may be a little to one
+// side, and then drives its first street again.
+test "a bus that's first seen near its route's start is on the pass that begins there" (
+  drawing: Drawing,
+  kmh: TownSpeed,
+  tolerance: Tolerance,
+  is_loop: Bool,
+  seed: u32,
+) {
+  var rng = random.new(seed)
+  (start, far) = (at(0, 0), at(600, 0))
+  for _ in 0..10 {
+    (from, lane) = (drifted(start, 400, edit rng), drifted(start, rng.below(9), edit rng))
+    ending = if is_loop { [at(300, 300 * rng.below(2)), start] } else { [at(700, 0), at(900, 0)] }
+    corners = List.filled(rng.between(1, 2), start) + [far, from, lane, at(600, lane.y)] + ending
+    route = route_through(drawing.points(corners), kmh)
+    var bus = Bus.new(route, Terms { tolerance })
+
+    // The very edge of the tolerance is left out, since the first pass may have no step there.
+    _ = bus.observe(0, drifted(start, tolerance - 2, edit rng))
+    first = bus.guess(0)?.along else panic("it's on the route")
+    expect first <= tolerance or (is_loop and route.meters - first <= tolerance)
+
+    for now in 1..300 { _ = bus.observe(now, at(min(5 * now, 200), 0)) }
+    expect bus.guess(299)?.along is some(along) and (along - 200).abs() <= tolerance
+  }
+}
+
 // Returns the corners of a street of 4 km that winds up a hill.
 fn hairpins() -> List<Point> {
   List.filled_by(20, index => at(if index % 4 is 1 | 2 { 300 } else { 0 }, index / 2 * 120))
