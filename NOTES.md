@@ -28,6 +28,7 @@
 - A distance that's exactly the tolerance is within it.
 - A heartbeat is due `heartbeat_seconds` after the last message of either kind.
 - Points are rounded to meters, so whether a bus is on a detour can go either way in the last meter or two of the tolerance. On a very fast leg, add the distance that takes 1/16 s. A bus is shown on its route again at the first correction that finds one.
+- Only a bus's very first position is put on the pass that begins at the start. One that's first seen on a detour, and then joins its route there, may take any pass.
 - A pass goes a turned bus's way if it points more than 120° from the one that the bus was on. If there are several, the bus takes the nearest by the route. If there's none, it's followed backward along its own until one comes within the tolerance.
 - One position is enough for a turn. So a waiting bus whose GPS reads 20 m ahead and then 20 m behind has turned.
 - A turn counts from when it happens. A bus that turns twice between two corrections is going its first way again.

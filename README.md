@@ -108,14 +108,16 @@ A forecast takes about 40 ns on a route of 10,000 stops, and about 3 µs there a
 
 ## Where a route passes a place more than once
 On a street that's driven both ways, a position fits two passes, each with its own `along`. The rule is:
+- A first position that's within the tolerance of the route's start belongs to the pass that begins there. That goes for a bus that has restarted too. On a loop, the end counts as the start, so `along` may be near either.
 - A correction keeps the bus on the pass that it was driving, while that pass is within the tolerance and the bus hasn't gone back along it by more than the tolerance from the farthest point that it reached. That holds even if another pass is nearer.
 - Once it has gone back farther than that, however slowly, the next correction puts it on a pass that goes its way, if one is within the tolerance.
 
 Its limits are:
-- For a bus's first position, and within the tolerance of where the route turns around, either pass may be chosen. The rule then keeps that choice, so a wrong one lasts until the bus has moved by more than the tolerance and needs a correction. If both passes go the same way, it lasts until they part. A bay or a roundabout counts as a place where the route turns around, if two of its legs point more than 120° apart.
+- A bus that restarts as it comes through its route's start on a later pass is put on the first, and the stops that it has served are due again.
+- For any other first position, and within the tolerance of where the route turns around, either pass may be chosen. The rule then keeps that choice, so a wrong one lasts until the bus has moved by more than the tolerance and needs a correction. If both passes go the same way, it lasts until they part. A bay or a roundabout counts as a place where the route turns around, if two of its legs point more than 120° apart.
 - The bus only knows its GPS positions. Two that are more than the tolerance apart along the route look like driving, and a turnaround that's made during a gap in them may only be noticed afterward.
 - A bus that's corrected where only another pass is within the tolerance, as when it turns off across the return lane, takes up that pass. That also happens as a bus comes back from a detour across the return lane, and it can then be shown going the wrong way for as long as it waits there.
-- A message can only name a point of the timetable, and at the very edge of the tolerance the bus's own pass may have none that's near enough. It's then shown on another pass, if one is within the tolerance with a meter to spare, and otherwise at plain coordinates. Either way it remembers its own pass for the next correction.
+- A message can only name a point of the timetable, and at the very edge of the tolerance the bus's own pass may have none that's near enough. It's then shown on another pass, if one is within the tolerance with a meter to spare, and otherwise at plain coordinates. Either way it remembers its own pass for the next correction. That includes a first position at the very edge of the tolerance from the start, since the timetable's first point is 1/16 s into the trip.
 - No message is sent just to change the pass. So between corrections, the guess can round a turn ahead of the bus, for as long as its point is within tolerance.
 
 ## What's proved
@@ -157,7 +159,7 @@ The proofs stop here:
 
 ## What's only tested
 - That the timetable moves evenly between the ends of a leg, and which routes `Route.new` refuses.
-- The rule for passes, against a plain model of it, on generated drives with waits, drift, gaps, sidesteps and dead ends, and on whole days with 3 m of GPS noise. Its finer points in NOTES.md have examples.
+- The rule for passes, against a plain model of it, on generated drives with waits, drift, gaps, sidesteps, dead ends and routes that come back through their start, and on whole days with 3 m of GPS noise. Its finer points in NOTES.md have examples.
 - That the 2 m for a detour also holds from the legs' own straight lines, on tangled routes at up to 60 km/h.
 - That the bus picks the right leg and pace. A poor choice would cost bytes or give a wrong `along`, but the point would still be within tolerance.
 - Which stops a route lists, and the exact tick of each forecast, including when a wait starts. They're compared with a plain model that goes through every tick, on crowded routes and over a bad radio, with and without a margin.

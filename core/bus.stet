@@ -131,8 +131,9 @@ internal fn Bus.last_tick(self) -> Tick? { (try @trail)[0].tick }
 
 // Returns the track with a new position added, or none if the bus's pass isn't known.
 fn Bus.follow(self, now: Tick, position: Point) -> Track? {
+  previous = @last_tick() else return @route.track_from_start(position, @terms.tolerance)
   before = try @track
-  skipped_ticks = now - (try @last_tick()) - 1
+  skipped_ticks = now - previous - 1
   after = try @route.follow(before, position, @terms.tolerance, skipped_ticks)
 
   // A detour that ends somewhere else may have turned the bus around.

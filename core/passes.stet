@@ -34,6 +34,21 @@ internal fn Route.track_from(self, step: Step, position: Point) -> Track {
   Track.new(@mark(@index_at(step), position))
 }
 
+// Starts to follow a bus on the pass that begins at the route's start, if its first position is
+// within the tolerance of that.
+internal fn Route.track_from_start(self, position: Point, tolerance: Meters) -> Track? {
+  claim if result is some(track) { track.fits(self) }
+
+  if not position.is_within(tolerance, @start) { return none }
+  first = @mark(@index_with_length(0), position)
+
+  // On a loop the end counts as the start, and a bus that hasn't set off may be waiting there.
+  is_at_end = @is_loop and first.along == 0
+  Track.new(
+    if is_at_end { @mark(@index_with_length(@stretches.size - 1), position) } else { first }
+  )
+}
+
 // Returns the track after one more position, or none if its pass isn't within the tolerance.
 internal fn Route.follow(
   self,

@@ -28,3 +28,25 @@ test "so has one within the tolerance of the start, but not one that's farther" 
   expect seen_once(through_start(), 0, 0, 20).along(0) <= 1
   expect seen_once(through_start(), 0, 0, 31).along(0) == 2769
 }
+
+test "on a loop, the end counts as the start" {
+  lap = [leg(500, 0), leg(0, 0, 20)]
+  var pair = seen_once(Route.new(at(0, 0), lap + [leg(0, 500), leg(0, 0, 60)]), 0, 0, 0)
+  expect pair.along(0) == 2000 and pair.forecasts(0) == [:due(100), :at_stop(0)]
+  for now in 1..=30 { pair.observe(now, 10 * now, 0) }
+  expect pair.forecasts(30)[0] == :due(100)
+}
+
+// The first step of the timetable is at (1, 0), so it's just too far from (0, 30).
+test "a first pass that's too far only by rounding is taken up at the next correction" {
+  var pair = seen_once(through_start(), 0, 0, 30)
+  expect pair.along(0) == 2770
+  pair.observe(1, 40, 0)
+  expect pair.along(1) == 40
+}
+
+test "a bus that's first seen on a detour isn't put on the first pass" {
+  var pair = seen_once(through_start(), 0, 200, 200)
+  pair.observe(1, 0, 20)
+  expect pair.along(1) == 2780
+}
