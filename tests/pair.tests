@@ -17,6 +17,8 @@ pub fn Pair.observe(edit self, now: Int, x: Int, y: Int) {
 
 pub fn Pair.restart_bus(edit self) { @bus = Bus.new(@bus.route, @bus.terms) }
 
+pub fn Pair.along(self, now: Int) -> Int { @bus.guess(now)?.along else panic("it's on the route") }
+
 // Returns the forecast for each stop, and expects both sides to give it.
 pub fn Pair.forecasts(self, now: Int) -> List<Forecast> {
   var forecasts = List<Forecast>()

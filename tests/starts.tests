@@ -9,8 +9,6 @@ fn through_start() -> Route {
   Route.new(at(0, 0), block + [leg(1000, 0), leg(2000, 0)])
 }
 
-fn Pair.along(self, now: Int) -> Int { @bus.guess(now)?.along else panic("it's on the route") }
-
 test "a bus at the start of its route has all its stops ahead, even if it has restarted" {
   var pair = Pair.new(through_start())
   if each(false, true) {
