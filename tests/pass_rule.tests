@@ -296,6 +296,37 @@ test "a bus that only drives on keeps its pass, whatever gaps its positions have
   }
 }
 
+type BlockSide = Int where 120 <= it <= 400
+
+// The route goes round a block twice, and on to a second block, which it may go round to make a
+// loop. No gap takes the bus so far that it could be on the same pass as before.
+test "nor is one moved back to an earlier pass of a street that's driven the same way twice" (
+  drawing: Drawing,
+  kmh: TownSpeed,
+  tolerance: Tolerance,
+  width: BlockSide,
+  height: BlockSide,
+  is_loop: Bool,
+  seed: u32,
+) {
+  block: List<Point> = [at(width, 0), at(width, height), at(0, height), at(0, 0)]
+  ending = if is_loop { block.map(it => at(it.x, -it.y)) } else { [at(1000, 0), at(2000, 0)] }
+  corners = [at(0, 0)] + block + block + ending
+  route = route_through(drawing.points(corners), kmh)
+  var bus = Bus.new(route, Terms { tolerance }), rng = random.new(seed), now = 0, driven = 0
+  while driven < route.meters * if is_loop { 5 } else { 1 } {
+    if bus.observe(now, point_at(corners, driven))?.kind == :correction {
+      error = (bus.guess(now)?.along else panic("it's on the route")) - driven
+      expect min(error.floor_mod(route.meters), (-error).floor_mod(route.meters)) <= 2 * tolerance
+    }
+
+    is_gap = rng.chance(0.3)
+    meters = rng.below(if is_gap { 2 * (width + height) - 3 * tolerance } else { 20 })
+    missed = if is_gap { meters.ceil_div(30) + rng.below([1, 100][rng.below(2)]) } else { 0 }
+    (now, driven) = (now + missed + 1, driven + meters)
+  }
+}
+
 // Gives the bus a position, and returns the distance along the route that a correction there shows.
 // A moment far from the route makes sure that it needs one.
 fn corrected_along(edit bus: Bus, now: Int, position: Point) -> Int {
