@@ -4,6 +4,7 @@
 1. What's shown when the margin would put a due time in the past? The ticket takes it off every due time, but rule 14 forbids that, and wins. So a stop that's no more than the margin away is due now, until the bus is at it.
 2. May a stop be due before the bus leaves the one that it's at? It's taken that it may, since due times have the margin and leaving has none. Rule 14 only orders the stops that the bus has yet to reach, and holding the time back would take the margin from the next stop's riders.
 3. Does a bus lose its wait when it's only stale because a message was outdated by one from the future? It's taken that it doesn't, since for a wait, being stale goes by when messages were sent. Otherwise one stray copy would leave the depot saying "leaving now" while the bus showed the rest of its layover, against rule 13.
+4. Can a bus that's being followed backward "drive on" backward during a gap, to an earlier pass? It's taken that it can't, so it's matched as it would be without that rule. One bad position is enough to turn a waiting bus, and it would then be moved back to stops that it has served.
 
 ## Rules that must always hold
 1. While messages arrive, the depot shows my bus within the tolerance of where it is, at every tick, on its route or off it. If the clock is set back, it may show the bus as stale instead, but never as live somewhere else, even if the bus restarts.
@@ -34,8 +35,8 @@
 - A turn counts from when it happens. A bus that turns twice between two corrections is going its first way again.
 - Drift across the inside of a corner looks longer along the route than it is. So while a bus is within the tolerance of its farthest position in a straight line, twice the two positions' distances from the route are taken off how far it has gone back.
 - A bus that gets within half the tolerance of a turnaround, and then comes back by more than half the tolerance, has gone round it. Where a short leg joins two lanes, the turnaround is its middle.
-- After a gap in its positions, a bus keeps its pass if it could have driven on that far, at 30 m for each tick that it missed.
-- After a detour, a bus takes up the pass that it left, unless it rejoins somewhere else and is clearly moving the other way. Rejoining more than the tolerance behind where it left is a turn. After a shortcut, where the route is over twice as long as the straight line, its direction alone decides.
+- After a gap in its positions, a bus keeps its pass if it could have driven on that far, at 30 m for each tick that it missed. Driving on is measured from its farthest point, and forward round a loop. Drift across the inside of a corner isn't going back after a gap either.
+- After a detour, a bus takes up the pass that it left, unless it rejoins somewhere else and is clearly moving the other way. Rejoining more than the tolerance behind where it left is a turn. After a shortcut, where the route is over twice as long as the straight line, its direction alone decides. But if it rejoins straight after a gap, its direction never takes it back from a pass that it could have driven on to.
 - On a detour, the guess stays at the last coordinates. One that's over 16 km from the route's start takes 10 bytes.
 - On a route that isn't a loop, the guess waits at the end.
 - A repeated point is a leg of no length. It takes 1/16 s, and any stop time that it has.

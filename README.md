@@ -111,11 +111,14 @@ On a street that's driven both ways, a position fits two passes, each with its o
 - A first position that's within the tolerance of the route's start belongs to the pass that begins there. That goes for a bus that has restarted too. On a loop, the end counts as the start, so `along` may be near either.
 - A correction keeps the bus on the pass that it was driving, while that pass is within the tolerance and the bus hasn't gone back along it by more than the tolerance from the farthest point that it reached. That holds even if another pass is nearer.
 - Once it has gone back farther than that, however slowly, the next correction puts it on a pass that goes its way, if one is within the tolerance.
+- After a gap in its positions, a pass that it could have driven on to, at 30 m for each tick that it missed, wins over one where it would have gone back by more than the tolerance. If there are several, it takes the first that it would have come to.
 
 Its limits are:
 - A bus that restarts as it comes through its route's start on a later pass is put on the first, and the stops that it has served are due again.
 - For any other first position, and within the tolerance of where the route turns around, either pass may be chosen. The rule then keeps that choice, so a wrong one lasts until the bus has moved by more than the tolerance and needs a correction. If both passes go the same way, it lasts until they part. A bay or a roundabout counts as a place where the route turns around, if two of its legs point more than 120° apart.
 - The bus only knows its GPS positions. Two that are more than the tolerance apart along the route look like driving, and a turnaround that's made during a gap in them may only be noticed afterward.
+- A bus that really goes back during a gap, or drifts back by more than the tolerance, is put on a later pass if it had time to get to one. One that goes all the way round a block unseen, and is then ahead of where it was or no more than the tolerance behind, keeps the earlier pass.
+- A gap only counts for the first position after it, so it's forgotten if that's off the route. Nor does it help a bus that's being followed backward along its pass, as one can be after a bad position, until it has driven on by more than the tolerance.
 - A bus that's corrected where only another pass is within the tolerance, as when it turns off across the return lane, takes up that pass. That also happens as a bus comes back from a detour across the return lane, and it can then be shown going the wrong way for as long as it waits there.
 - A message can only name a point of the timetable, and at the very edge of the tolerance the bus's own pass may have none that's near enough. It's then shown on another pass, if one is within the tolerance with a meter to spare, and otherwise at plain coordinates. Either way it remembers its own pass for the next correction. That includes a first position at the very edge of the tolerance from the start, since the timetable's first point is 1/16 s into the trip.
 - No message is sent just to change the pass. So between corrections, the guess can round a turn ahead of the bus, for as long as its point is within tolerance.

@@ -139,7 +139,10 @@ fn Bus.follow(self, now: Tick, position: Point) -> Track? {
   // A detour that ends somewhere else may have turned the bus around.
   rejoins = @anchor?.guess is some(:off_route(_))
     and not position.is_within(@terms.tolerance, before.position())
-  if rejoins and @route.contradicts(after, @motion(now, position)) { none } else { after }
+  has_turned = rejoins
+    and @route.contradicts(after, @motion(now, position))
+    and not @route.is_explained_by_gap(before, after, @terms.tolerance, skipped_ticks)
+  if has_turned { none } else { after }
 }
 
 // Returns the kind of message to send, if any, and the guess for this tick once that's sent.

@@ -62,12 +62,17 @@ internal fn Route.follow(
   claim never panics
 
   farthest = track.farthest
-  latest = try @mark_on_pass(track, position, tolerance, skipped_ticks)
+  latest = @mark_on_pass(track, position, tolerance, skipped_ticks)
+    else return @driven_on_unseen(track, position, tolerance, skipped_ticks)
   if @past_turnaround(track, latest, tolerance) is some(other) { return Track.new(other) }
 
   gone_back = -@meters_gained(track, latest)
   has_turned =
     gone_back > tolerance and gone_back - @corner_drift(farthest, latest, tolerance) > tolerance
+  if has_turned and @driven_on_unseen(track, position, tolerance, skipped_ticks) is some(onward) {
+    return onward
+  }
+
   is_reversed = track.is_reversed != has_turned
   if is_reversed and @opposite(latest, latest.index, tolerance) is some(other) {
     return Track.new(other)
@@ -78,6 +83,51 @@ internal fn Route.follow(
   } else {
     Track { ..track, latest }
   }
+}
+
+// If a bus seems to have gone back after a gap in its positions, this returns its track on the
+// first pass that it had time to drive on to.
+fn Route.driven_on_unseen(
+  self,
+  track: Track,
+  position: Point,
+  tolerance: Meters,
+  skipped_ticks: Size,
+) -> Track? {
+  claim if result is some(next) { next.fits(self) }
+
+  if skipped_ticks == 0 { return none }
+
+  // What's no more than the tolerance ahead is the pass that it seems to have gone back along.
+  mark = try @least_driving(position, tolerance, stretch => {
+    meters = @meters_forward(track.farthest.along, stretch.project(position))
+    if meters > tolerance { meters } else { none }
+  })
+
+  if @had_time_for(track, mark, skipped_ticks) { Track.new(mark) } else { none }
+}
+
+// Whether a bus could have driven on to a mark in the ticks that it missed. One bad position can
+// reverse a track, and to drive that on would lead to an earlier pass.
+fn Route.had_time_for(self, track: Track, mark: Mark, skipped_ticks: Size) -> Bool {
+  meters = @meters_forward(track.farthest.along, mark.along)
+  not track.is_reversed and 0 < meters <= skipped_ticks * meters_per_skipped_tick
+}
+
+// Whether a bus could have driven on unseen from one track to the next, and would have gone back if
+// it were going the other way.
+internal fn Route.is_explained_by_gap(
+  self,
+  before: Track,
+  after: Track,
+  tolerance: Meters,
+  skipped_ticks: Size,
+) -> Bool {
+  proved require after.fits(self)
+
+  if not @had_time_for(before, after.latest, skipped_ticks) { return false }
+  other = @opposite(after.latest, after.latest.index, tolerance) else return true
+  @meters_gained(before, other) < -tolerance and not @had_time_for(before, other, skipped_ticks)
 }
 
 // If a bus seems to have gone back because it went round a turnaround, this returns its mark on the
@@ -198,14 +248,28 @@ fn Route.nearest_along(
   tolerance: Meters,
   is_wanted: fn(Stretch) -> Bool,
 ) -> Mark? {
+  @least_driving(position, tolerance, stretch => {
+    if not is_wanted(stretch) { return none }
+    @meters_ahead(from.along, stretch.project(position)).abs()
+  })
+}
+
+// The same, by any measure of the driving, which is none for a stretch that isn't wanted.
+fn Route.least_driving(
+  self,
+  position: Point,
+  tolerance: Meters,
+  meters_to: fn(Stretch) -> Int?,
+) -> Mark? {
   claim if result is some(mark) { mark.index < @stretches.size }
 
   var best: Size? = none, least = Int.max_value()
   @boxes.each_near(position, tolerance, index => {
     stretch = @stretches[index]
-    if stretch.length > 0 and is_wanted(stretch) and stretch.is_within(tolerance, position) {
-      meters = @meters_ahead(from.along, stretch.project(position)).abs()
-      if meters < least { (best, least) = (some(index), meters) }
+    if stretch.length > 0 and stretch.is_within(tolerance, position) {
+      if meters_to(stretch) is some(meters) and meters < least {
+        (best, least) = (some(index), meters)
+      }
     }
   })
 
@@ -268,6 +332,11 @@ fn Route.is_on_pass(self, track: Track, stretch: Stretch, along: Int, tolerance:
 fn Route.meters_ahead(self, from: Size, to: Size) -> Int {
   ahead = to - from
   if @is_loop and 2 * ahead.abs() > @meters { ahead - ahead.sign() * @meters } else { ahead }
+}
+
+// The same, but on a loop it goes forward, however far that is.
+fn Route.meters_forward(self, from: Size, to: Size) -> Int {
+  if @is_loop and to < from { to - from + @meters } else { to - from }
 }
 
 // Whether two stretches' directions are more than 120 degrees apart.

@@ -32,3 +32,52 @@ test "one that's no more than the tolerance back after a gap keeps its pass" {
   pair.observe(150, x, 0)
   expect pair.along(150) == along
 }
+
+test "a bus can have driven 30 m for each tick that it missed, and no more" {
+  (missed, x, along) = each((18, 840, 1440), (18, 841, 841), (19, 841, 1441), (0, 840, 840))
+  var pair = driven_until(90)
+  pair.observe(91 + missed, x, 0)
+  expect pair.along(91 + missed) == along
+}
+
+test "driving on goes forward round a loop, even for over half of it" {
+  block = [leg(200, 0), leg(200, 100), leg(0, 100), leg(0, 0)]
+  var pair =
+    Pair.new(Route.new(at(0, 0), block + [leg(200, 0), leg(200, -50), leg(0, -50), leg(0, 0)]))
+  for now in 0..=19 { pair.observe(now, 10 * now, 0) }
+  pair.observe(40, 150, 0)
+  expect pair.along(40) == 750
+  pair.observe(60, 100, 0)
+  expect pair.along(60) == 100
+}
+
+// These two positions are 48 m apart by the route, and 25 m in a straight line.
+test "drift across the inside of a corner isn't going back, even after a gap" {
+  var pair = driven_until(99)
+  pair.observe(100, 992, 20)
+  for now in 200..240 { pair.observe(now, 972, 5) }
+  expect pair.along(239) == 972
+}
+
+test "a bus that one bad position has turned isn't driven on backward to an earlier pass" {
+  var pair = driven_until(105)
+  for ticks, x in [850, 900, 850] { pair.observe(160 + ticks, x, 0) }
+  pair.observe(200, 950, 0)
+  expect pair.along(200) == 1550
+}
+
+test "a bus whose last position before the gap was off its route isn't moved back either" {
+  var pair = driven_until(105)
+  if each(false, true) { pair.observe(140, 900, 100) }
+  pair.observe(141, 1040, 140)
+  pair.observe(170, 850, 0)
+  expect pair.along(170) == 1450
+}
+
+test "one that rejoins after a gap still takes a pass that's ahead and goes its way" {
+  var pair = Pair.new(Route.new(at(0, 0), [leg(1000, 0), leg(0, 0), leg(0, 1000)]))
+  for now in 0..=40 { pair.observe(now, 10 * now, 0) }
+  pair.observe(80, 800, 100)
+  pair.observe(100, 700, 0)
+  expect pair.along(100) == 1300
+}
