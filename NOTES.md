@@ -19,7 +19,7 @@
 10. A bus that missed the update of the format is never shown in the wrong place, since a depot refuses every message in the first format for its route.
 11. The timetable and `along` don't drift from the truth, however many legs a route has, apart from the limit for very quick legs in README.md.
 12. Only a bus that's live and on its route is ever given a time.
-13. While messages arrive, the bus and the depot give exactly the same forecasts, however often or seldom either is asked, unless a clock that was set back has the depot showing the bus as stale. After a loss, they agree again once a message shows the bus on its route and more than twice the tolerance from every stop.
+13. While messages arrive, the bus and the depot give exactly the same forecasts, however often or seldom either is asked, unless a clock that was set back has the depot showing the bus as stale. After a loss, they agree again once a message shows the bus on its route and more than twice the tolerance from every stop. A restart of either side counts as a loss for this.
 14. No forecast's time is in the past, and a stop is never due before one that the bus will reach sooner.
 15. A forecast stays quick on the largest route and after the longest silence.
 16. A margin changes no message and no position, and never makes a time later. A margin of 0 changes nothing.

@@ -103,6 +103,7 @@ The limits are:
 - A detour of any length keeps a wait. So a bus that rejoins its route at the stop that it left, even a whole trip later, is given no new one.
 - A whole lap with no message doesn't start a wait again. On a loop with one stop, a bus can get round ahead of its guess, and if a message puts it at that stop before any has shown it elsewhere on the loop, it's taken to have been there all along.
 - After a loss, the two sides' forecasts can differ until a message shows the bus on its route and more than twice the tolerance from every stop. A message that's overtaken by a newer one counts as lost.
+- A restart of either side counts as a loss for forecasts, since it can't know how long the bus has waited. So a bus that restarts at a stop says that it's leaving now, while the depot keeps the rest of its wait.
 
 A forecast takes about 40 ns on a route of 10,000 stops, and about 3 µs there after the longest silence that the terms allow. A board looks at every stop of every route. A message takes longer, on both sides, if it puts the bus near a stop or on a detour, and the old guess has just jumped over many in a row between its ticks. That needs a tolerance of less than a tick's driving and stops of 1 s, and costs about 1 µs for each.
 

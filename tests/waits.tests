@@ -1,6 +1,6 @@
 // When a wait at a stop goes on and when it starts again, through the package's public calls.
 import random
-import surprises { Route, Terms }
+import surprises { Route, Terms, Tracker }
 import ../core/samples { at, leg, route_b, route_l }
 import ./pair { Pair, seen_once }
 
@@ -97,4 +97,20 @@ test "after a loss, the sides agree once a message is over twice the tolerance f
   _ = pair.bus.observe(150, at(500, 0))
   for ticks, x in [1061, 1000] { pair.observe(151 + ticks, x, 0) }
   expect pair.forecasts(152) == [:at_stop(272), :due(372)]
+}
+
+test "a bus that restarts at a stop is leaving now, and the depot keeps its wait" {
+  var pair = waited_until(149)
+  pair.restart_bus()
+  pair.observe(150, 1000, 0)
+  expect pair.tracker.forecast(150, 0) == :at_stop(217)
+  expect pair.bus.forecast(150, 0) == :at_stop(150)
+}
+
+test "after either side restarts, they agree once a message is well away from every stop" {
+  var pair = waited_until(149)
+  if each(false, true) { pair.restart_bus() } else { pair.tracker = Tracker.new(route_l()) }
+  for now in 150..=180 { pair.observe(now, 1000, 0) }
+  pair.observe(181, 1100, 0)
+  expect pair.forecasts(181) == [:passed, :due(271)]
 }
