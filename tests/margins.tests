@@ -1,6 +1,6 @@
 // Examples of a margin on due times, through the package's public calls.
-import surprises { Forecast, Row, Terms, Tracker, board }
-import ../core/samples { at, route_a }
+import surprises { Forecast, Route, Row, Terms, Tracker, board }
+import ../core/samples { at, leg, route_a }
 import ./pair { Pair, on_time_until, seen_once }
 
 fn margin(seconds: u16) -> Terms { Terms { margin_seconds: seconds } }
@@ -73,9 +73,17 @@ test "a margin never puts a time in the past" {
   expect seen_once(route_a(), now, 0, 0, margin(65_535)).forecasts(now) == [:due(now), :due(now)]
 }
 
-test "the next stop keeps its whole margin while the bus waits at one" {
-  expect held_at(1000, 100, margin(70)).forecasts(100) == [:at_stop(117), :due(107)]
-  expect held_at(1000, 110, margin(70)).forecasts(110) == [:at_stop(117), :due(110)]
+test "a stop that's no more than the margin ahead is due when the bus leaves the one that it's at" {
+  (now, seconds) = (each(100, 110), each(60, 70, 65_535))
+  expect held_at(1000, now, margin(u16(seconds))).forecasts(now) == [:at_stop(117), :due(117)]
+  expect held_at(1000, now, margin(59)).forecasts(now) == [:at_stop(117), :due(118)]
+}
+
+test "the stops after it keep their whole margin" {
+  var pair =
+    Pair.new(Route.new(at(0, 0), [leg(500, 0, 120), leg(700, 0, 20), leg(900, 0)]), margin(30))
+  for now in 0..=60 { pair.observe(now, 10 * min(now, 50), 0) }
+  expect pair.forecasts(60) == [:at_stop(167), :due(167), :due(197)]
 }
 
 // Returns the board for route A's first stop, at tick 100.
