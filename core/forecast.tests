@@ -103,7 +103,7 @@ fn Model.forecast(self, now: Int, stop: Int) -> Forecast {
   }
 
   due = tick + (arrives - time + 15) / 16 - @terms.margin_seconds
-  :due(if due < now { now } else { due })
+  :due(if due < tick { tick } else { due })
 }
 
 // A short street's legs, so that stops are often close together, at one point or easy to miss.

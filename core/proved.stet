@@ -146,12 +146,20 @@ pub proof fn due_in_order(tracker: Tracker, now: Tick, low: Size, high: Size) {
   behind_by_timetable(tracker, now, high)  // The prover can find this one by itself.
 }
 
-// Apart from the margin, no stop is due until the bus has left the one that it's at.
+// With any margin, no stop is due before the bus leaves the one that it's at. With none, it's later.
 pub proof fn due_after_leaving(tracker: Tracker, now: Tick, here: Size, other: Size) {
   require here < tracker.route.stops.size, other < tracker.route.stops.size
   claim if tracker.forecast(now, here) is :at_stop(leaving)
       and tracker.forecast(now, other) is :due(tick) {
-    leaving < tick + tracker.terms.margin_seconds
+    leaving <= tick and leaving < tick + tracker.terms.margin_seconds
+  }
+}
+
+// The same goes for the bus's own display, whatever the depot has heard.
+pub proof fn due_after_leaving_on_bus(bus: Bus, now: Tick, here: Size, other: Size) {
+  require here < bus.route.stops.size, other < bus.route.stops.size
+  claim if bus.forecast(now, here) is :at_stop(leaving) and bus.forecast(now, other) is :due(tick) {
+    leaving <= tick
   }
 }
 
