@@ -1,10 +1,8 @@
 # Notes
 
 ## Open questions about the spec
-1. What's shown when the margin would put a due time in the past? The ticket takes it off every due time, but rule 14 forbids that, and wins. So a stop that's no more than the margin away is due now, until the bus is at it.
-2. May a stop be due before the bus leaves the one that it's at? It's taken that it may, since due times have the margin and leaving has none. Rule 14 only orders the stops that the bus has yet to reach, and holding the time back would take the margin from the next stop's riders.
-3. Does a bus lose its wait when it's only stale because a message was outdated by one from the future? It's taken that it doesn't, since for a wait, being stale goes by when messages were sent. Otherwise one stray copy would leave the depot saying "leaving now" while the bus showed the rest of its layover, against rule 13.
-4. Can a bus that's being followed backward "drive on" backward during a gap, to an earlier pass? It's taken that it can't, so it's matched as it would be without that rule. One bad position is enough to turn a waiting bus, and it would then be moved back to stops that it has served.
+1. Does a bus lose its wait when it's only stale because a message was outdated by one from the future? It's taken that it doesn't, since for a wait, being stale goes by when messages were sent. Otherwise one stray copy would leave the depot saying "leaving now" while the bus showed the rest of its layover, against rule 13.
+2. Can a bus that's being followed backward "drive on" backward during a gap, to an earlier pass? It's taken that it can't, so it's matched as it would be without that rule. One bad position is enough to turn a waiting bus, and it would then be moved back to stops that it has served.
 
 ## Rules that must always hold
 1. While messages arrive, the depot shows my bus within the tolerance of where it is, at every tick, on its route or off it. If the clock is set back, it may show the bus as stale instead, but never as live somewhere else, even if the bus restarts.
@@ -24,6 +22,7 @@
 15. A forecast stays quick on the largest route and after the longest silence.
 16. A margin changes no message and no position, and never makes a time later. A margin of 0 changes nothing.
 17. A live bus that leaves a stop for a detour, and comes straight back, never starts its wait again.
+18. With any margin, no stop is due before the bus leaves the one that it's at.
 
 ## Other rules
 - A distance that's exactly the tolerance is within it.

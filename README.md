@@ -90,8 +90,8 @@ A stop is the end of a leg that has a stop time, or the end of a route that isn'
 
 A rider who gets to the stop at the due time often finds that the bus has gone. To show due times a little early, set `margin_seconds` in the terms, to anything from 0 to 65,535. With a margin of 30, the stops in the example are due at 140 and 220.
 - The margin is taken off once, after rounding, however many stops are on the way. That goes for a tracker, the bus's own display and a board.
-- A time is never in the past, so a stop that's no more than the margin away is due now.
-- The tick of leaving has no margin. So a stop that's close ahead can be due before the bus leaves the one that it's at.
+- A time is never in the past, so between stops, one that's no more than the margin away is due now.
+- The tick of leaving has no margin, and no stop is due before it. So a stop that's close ahead is due at the tick of leaving, and its riders get less than the whole margin.
 - It changes nothing else, such as a message, a position, when a bus reaches a stop or how long it waits.
 
 A board has a `Row` for each bus and each stop of its route that's within the radius, or exactly at it. A row has `bus`, which is the tracker's place in the list, `stop` and `forecast`. Buses that are at the stop come first, and then those that are due, each by the tick that's shown, which has that tracker's own margin. Stale buses and those on a detour come last, together. Ties go by `bus`, and then by `stop`. Passed and unheard rows are left out.
@@ -148,9 +148,10 @@ Forecasts:
 - Asking for a forecast changes nothing. Nor does a repeat of the newest message, or an outdated one, apart from putting the newest in doubt.
 - If a tracker has a bus at a stop in one tick, and a message puts it on a detour in the next, then a message that puts it back leaves its time of leaving as it was, or makes it now if that has passed. That holds for any number of messages on the detour, if each arrives in the tick that it's sent and the bus stays live. Keeping a wait after the guess has left the stop is only tested.
 - No time that a tracker gives is in the past.
-- A stop is never due before one that the bus will reach sooner. With no margin, it's always due later than now, and later than the bus leaves the stop that it's at. A margin can bring it forward by that many seconds.
+- A stop is never due before one that the bus will reach sooner. With no margin, it's always due later than now, and later than the bus leaves the stop that it's at.
+- With any margin, no stop is due before the bus leaves the one that it's at, whether a tracker or the bus says so.
 - On a route that isn't a loop, a stop is passed exactly when it's behind the bus. On a loop, none ever is.
-- Given the same positions, a bus sends the same messages with a margin as with none. Given the same bytes, a tracker shows the same sightings and forecasts, except that each due time is earlier by the margin, or is now if that would be in the past. So a margin never makes a time later.
+- Given the same positions, a bus sends the same messages with a margin as with none. Given the same bytes, a tracker shows the same sightings and forecasts, except that each due time is earlier by the margin, but no earlier than now, or than the bus leaves the stop that it's at. So a margin never makes a time later.
 - The stop that a bus is taken to be at is the nearest within the tolerance, and the lowest number in a tie. Measuring that distance, and then answering `:at_stop`, are only tested.
 - A board has a row for each bus and stop within its radius, unless it's passed or unheard, and for no others. Each has its tracker's own forecast.
 

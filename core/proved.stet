@@ -146,7 +146,8 @@ pub proof fn due_in_order(tracker: Tracker, now: Tick, low: Size, high: Size) {
   behind_by_timetable(tracker, now, high)  // The prover can find this one by itself.
 }
 
-// With any margin, no stop is due before the bus leaves the one that it's at. With none, it's later.
+// With any margin, no stop is due before the bus leaves the one that it's at. With none, it's
+// later.
 pub proof fn due_after_leaving(tracker: Tracker, now: Tick, here: Size, other: Size) {
   require here < tracker.route.stops.size, other < tracker.route.stops.size
   claim if tracker.forecast(now, here) is :at_stop(leaving)
@@ -228,13 +229,22 @@ pub proof fn twins_show(plain: Tracker, early: Tracker, now: Tick) {
   claim early.sighting(now) == plain.sighting(now)
 }
 
-// It takes its seconds off each due time, as far as now, and changes no other forecast.
+// Returns when a bus is leaving the stop that it's at, or now if it's at none.
+spec fn leaving_or_now(tracker: Tracker, now: Tick) -> Int {
+  :live(place) = tracker.sighting(now) else return now
+  along = place.along else return now
+  here = tracker.route.stop_at(along, tracker.terms.tolerance) else return now
+  if tracker.forecast_of(now, here) is :at_stop(leaving) { leaving } else { now }
+}
+
+// A margin takes its seconds off each due time, as far as that tick, and changes no other forecast.
 pub proof fn twins_forecast(plain: Tracker, early: Tracker, now: Tick, stop: Size) {
   require plain.is_plain_twin_of(early), stop < early.route.stops.size
 
   spec margin = early.terms.margin_seconds
   claim if plain.forecast(now, stop) is :due(tick) {
-    early.forecast(now, stop) is :due(shown) and shown == max(tick - margin, now)
+    early.forecast(now, stop) is :due(shown)
+      and shown == max(tick - margin, leaving_or_now(plain, now))
   } else {
     early.forecast(now, stop) == plain.forecast(now, stop)
   }
