@@ -248,6 +248,8 @@ fn Route.nearest_along(
   tolerance: Meters,
   is_wanted: fn(Stretch) -> Bool,
 ) -> Mark? {
+  claim if result is some(mark) { mark.index < @stretches.size }
+
   @least_driving(position, tolerance, stretch => {
     if not is_wanted(stretch) { return none }
     @meters_ahead(from.along, stretch.project(position)).abs()
