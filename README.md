@@ -146,7 +146,7 @@ Forecasts:
 - A tracker only gives a time to a bus that it shows as live and on its route, and otherwise says which of unheard, stale or on a detour it is. It refuses exactly the numbers that aren't in `route.stops`.
 - While messages arrive in order, the bus and the depot give the same forecasts once the latest is in, even if it's 9 hours late. That's proved only for as long as neither side restarts and no message is in doubt. After a restart or a loss, they agree again once a new message shows the bus on its route and more than twice the tolerance from every stop.
 - Asking for a forecast changes nothing. Nor does a repeat of the newest message, or an outdated one, apart from putting the newest in doubt.
-- If a tracker has a bus at a stop in one tick, and a message puts it on a detour in the next, then a message that puts it back leaves its time of leaving as it was, or makes it now if that has passed. That holds for any number of messages on the detour, if each arrives in the tick that it's sent and the bus stays live. Keeping a wait after the guess has left the stop is only tested.
+- If a tracker has a bus at a stop in one tick, and a message puts it on a detour in the next, then a message that puts it back leaves its time of leaving as it was, or makes it now if that has passed. That holds for any number of messages on the detour, if each arrives in the tick that it's sent and the bus stays live. Keeping a wait after the bus has been shown past its stop is only tested.
 - No time that a tracker gives is in the past.
 - A stop is never due before one that the bus will reach sooner. With no margin, it's always due later than now, and later than the bus leaves the stop that it's at.
 - With any margin, no stop is due before the bus leaves the one that it's at, whether a tracker or the bus says so.
@@ -169,6 +169,7 @@ The proofs stop here:
 - That the bus picks the right leg and pace. A poor choice would cost bytes or give a wrong `along`, but the point would still be within tolerance.
 - Which stops a route lists, and the exact tick of each forecast, including when a wait starts. They're compared with a plain model that goes through every tick, on crowded routes and over a bad radio, with and without a margin.
 - The order of a board's rows, and that none is repeated.
+- That a bus goes on with its wait after a doubt.
 - That forecasts are quick, by test/quick_forecasts.stet.
 - That a route's tag is the hash that the format says.
 - That no more than about 1 in 256 messages that are garbled at random is accepted.
