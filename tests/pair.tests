@@ -45,3 +45,19 @@ pub fn on_time_until(last: Int, terms: Terms = Terms {}) -> Pair {
 
   pair
 }
+
+// A bus that has observed at every tick from 0 to `last`.
+pub fn driven(
+  route: Route,
+  last: Int,
+  position_at: fn(Int) -> Point,
+  terms: Terms = Terms {},
+) -> Pair {
+  var pair = Pair.new(route, terms)
+  for now in 0..=last {
+    position = position_at(now)
+    pair.observe(now, position.x, position.y)
+  }
+
+  pair
+}
