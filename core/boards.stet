@@ -1,5 +1,5 @@
 // What a sign at a stop shows: the buses of any route that are there or on their way.
-import ./forecast { Forecast }
+import ./forecast { Forecast, forecast_for }
 import ./point { Meters, Point, are_close }
 import ./predictor { Tick }
 import ./tracker { Tracker }
@@ -26,10 +26,10 @@ pub fn board(trackers: [Tracker], now: Tick, point: Point, radius: Meters) -> Li
 
   var rows = List<Row>()
   for bus, tracker in trackers {
-    if tracker.anchor is none { continue }
+    course = tracker.course else continue
     for number, stop in tracker.route.stops {
       if not stop.point.is_within(radius, point) { continue }
-      forecast = tracker.forecast_of(now, number)
+      forecast = forecast_for(course, tracker.route, tracker.terms, now, number)
       if forecast is not :passed { rows.push(Row { bus, stop: number, forecast }) }
     }
   }

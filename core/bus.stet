@@ -1,5 +1,5 @@
 // The bus's side, which decides when the depot has to be told something.
-import ./course { Course, Wait, wait_fits }
+import ./course { Course }
 import ./forecast { Forecast, NoSuchStop, checked_stop, forecast_for }
 import ./point { Point, are_close }
 import ./predictor { Anchor, Guess, Pace, Place, Tick, usual_pace }
@@ -15,20 +15,16 @@ type Fix { tick: Tick, position: Point }
 pub type Bus {
   pub readonly route: Route,
   pub readonly terms: Terms,
-  // What the last message said.
-  internal readonly anchor: Anchor? = none,
-  // The wait that goes with that message.
-  internal readonly wait: Wait? = none,
+  // What the messages that it has sent say.
+  internal readonly course: Course? = none,
   // The latest positions, newest first.
   trail: [Fix; trail_size]? = none,
   // The pass that the bus is driving. During a detour, it's the one that it left.
   track: Track? = none,
 }
   claim if @track is some(track) { track.fits(@route) }
-  claim wait_fits(@wait, @route)
-  claim if @anchor is some(anchor) {
-    anchor.guess.fits(@route) and @last_tick() is some(last) and anchor.tick <= last
-  }
+  claim if @course is some(course) { course.fits(@route) and not course.is_in_doubt }
+  claim if @course is some(course) { @last_tick() is some(last) and course.anchor.tick <= last }
 
   claim if @trail is some(trail) {
     every fix in trail { fix.tick <= trail[0].tick }
@@ -48,7 +44,8 @@ pub fn Bus.new(take route: Route, terms: Terms = Terms {}) -> Bus { Bus { route,
 pub fn Bus.observe(edit self, now: Tick, position: Point) -> Message? fails OutOfOrder {
   spec was_good = (old self).guess(now) is some(place)
     and are_close(place.point, position, (old @terms).tolerance)
-  spec is_due = old @anchor is some(last) and now - last.tick >= (old @terms).heartbeat_seconds
+  spec is_due =
+    (old self).anchor() is some(last) and now - last.tick >= (old @terms).heartbeat_seconds
 
   claim fails == ((old self).last_tick() is some(previous) and now <= previous)
   claim if fails { identical(self, old self) }
@@ -71,9 +68,9 @@ pub fn Bus.observe(edit self, now: Tick, position: Point) -> Message? fails OutO
   }
 
   // The predictor only changes by a message, which says all of its new state.
-  claim if succeeds and result is none { @anchor == old @anchor and @wait == old @wait }
+  claim if succeeds and result is none { @course == old @course }
   claim if succeeds and result is some(message) {
-    @anchor is some(anchor)
+    @anchor() is some(anchor)
       and anchor.tick == now
       and identical(message, wire.encode(@route, Report { kind: message.kind, anchor }))
   }
@@ -93,17 +90,16 @@ pub fn Bus.observe(edit self, now: Tick, position: Point) -> Message? fails OutO
 
   @trail = extended(@trail, Fix { tick: now, position })
   needed = Report { kind: try kind, anchor: Anchor { tick: now, guess } }
-  @wait = @course()?.wait_for(needed.anchor)
-  @anchor = needed.anchor
+  @course = Course.after(@course, @route, @terms, needed.anchor)
   wire.encode(@route, needed)
 }
 
 // Returns where the depot shows the bus if it has the last message, or none for a tick before that.
 pub fn Bus.guess(self, now: Tick) -> Place? {
-  claim (result is not none) == (@anchor is some(last) and last.tick <= now)
+  claim (result is not none) == (@anchor() is some(last) and last.tick <= now)
   claim never panics
 
-  anchor = try @anchor
+  anchor = (try @course).anchor
   if now < anchor.tick { return none }
   anchor.predict(@route, now).place(@route)
 }
@@ -115,16 +111,14 @@ pub fn Bus.forecast(self, now: Tick, stop: Int) -> Forecast fails NoSuchStop {
   claim terminates
 
   number = checked_stop(@route, stop)
-  forecast_for(@course() else return :unheard, now, number)
+  forecast_for(@course else return :unheard, @route, @terms, now, number)
 }
+
+internal spec fn Bus.anchor(self) -> Anchor? { @course?.anchor }
 
 // Whether this is what another bus would be with no margin.
 internal spec fn Bus.is_plain_twin_of(self, other: Bus) -> Bool {
   identical(self, Bus { ..other, terms: other.terms.without_margin() })
-}
-
-fn Bus.course(self) -> Course? {
-  Course { route: @route, terms: @terms, anchor: try @anchor, wait: @wait }
 }
 
 internal fn Bus.last_tick(self) -> Tick? { (try @trail)[0].tick }
@@ -137,7 +131,7 @@ fn Bus.follow(self, now: Tick, position: Point) -> Track? {
   after = try @route.follow(before, position, @terms.tolerance, skipped_ticks)
 
   // A detour that ends somewhere else may have turned the bus around.
-  rejoins = @anchor?.guess is some(:off_route(_))
+  rejoins = @course?.anchor.guess is some(:off_route(_))
     and not position.is_within(@terms.tolerance, before.position())
   has_turned = rejoins
     and @route.contradicts(after, @motion(now, position))
@@ -149,13 +143,13 @@ fn Bus.follow(self, now: Tick, position: Point) -> Track? {
 fn Bus.decide(self, now: Tick, position: Point, track: Track?) -> (Kind?, Guess) {
   proved require if track is some(known) { known.fits(@route) }
 
-  anchor = @anchor else return (:correction, @better_guess(now, position, none, track))
-  guess = anchor.predict(@route, now)
+  course = @course else return (:correction, @better_guess(now, position, none, track))
+  guess = course.anchor.predict(@route, now)
   if not guess.place(@route).point.is_within(@terms.tolerance, position) {
     return (:correction, @better_guess(now, position, guess, track))
   }
 
-  (if now - anchor.tick >= @terms.heartbeat_seconds { :heartbeat } else { none }, guess)
+  (if now - course.anchor.tick >= @terms.heartbeat_seconds { :heartbeat } else { none }, guess)
 }
 
 // Returns a guess that's good enough now, and is likely to stay so.

@@ -56,7 +56,7 @@ test "a correction sets the nearest pace, from standing still to 1¾ of the usua
   ] {
     var bus = Bus.new(corner())
     for now in 0..40 { _ = bus.observe(now, at(speed * now, 0)) }
-    expect bus.anchor?.guess is some(:on_route(_, chosen)) and chosen == pace
+    expect bus.course?.anchor.guess is some(:on_route(_, chosen)) and chosen == pace
   }
 }
 
@@ -79,7 +79,7 @@ test "each correction of a steady bus sets its pace, however the street is drawn
   for now in 0..60 {
     message = bus.observe(now, at(5 * (first_post + pace * now), 0))
     if now > 0 and message?.kind == :correction {
-      expect bus.anchor?.guess is some(:on_route(_, chosen)) and chosen == pace
+      expect bus.course?.anchor.guess is some(:on_route(_, chosen)) and chosen == pace
     }
   }
 }
@@ -107,7 +107,7 @@ test "a correction sets the pace where the legs aren't whole meters or steps" (
     driven = F64(first_leg) + legs_per_second * F64(pace * max(0, now - 20)) / 4.0
     message = bus.observe(now, at(rounded(driven * F64(east)), rounded(driven * F64(north))))
     if now >= 23 and message?.kind == :correction {
-      expect bus.anchor?.guess is some(:on_route(_, chosen)) and chosen == pace
+      expect bus.course?.anchor.guess is some(:on_route(_, chosen)) and chosen == pace
     }
   }
 }
@@ -144,5 +144,5 @@ test "a tick that isn't later than the last is refused, and changes nothing" {
   expect bus.observe(11, on_time(11)) is none
   before = copy bus
   expect bus.observe(each(0, 10, 11), at(5000, 5000)) fails OutOfOrder { previous: 11, .. }
-  expect bus.anchor == before.anchor and bus.trail == before.trail and bus.track == before.track
+  expect bus.course == before.course and bus.trail == before.trail and bus.track == before.track
 }

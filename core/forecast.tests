@@ -150,7 +150,7 @@ fn expect_as_model(seed: Int, margin_seconds: u16) {
 
       silent_until = now + rng.below([2, 5, 30, 120][rng.below(4)])
       if bus.observe(now, position) is some(message) {
-        sent = bus.anchor
+        sent = bus.course?.anchor
         if rng.chance(0.8) {
           heard = sent
           arrived.push(copy message.bytes())

@@ -16,15 +16,15 @@ spec fn are_paired(bus: Bus, tracker: Tracker) -> Bool {
 
 // The two predictors are in the same state, and the depot has no reason to doubt it.
 spec fn are_in_step(bus: Bus, tracker: Tracker) -> Bool {
-  are_paired(bus, tracker) and bus.anchor == tracker.anchor and not tracker.is_in_doubt
+  are_paired(bus, tracker) and bus.anchor() == tracker.anchor() and not tracker.is_in_doubt()
 }
 
 // They also remember the same wait, which a loss can undo.
-spec fn wait_alike(bus: Bus, tracker: Tracker) -> Bool { bus.wait == tracker.wait }
+spec fn wait_alike(bus: Bus, tracker: Tracker) -> Bool { bus.course?.wait == tracker.course?.wait }
 
 // The depot has no news from after a tick.
 spec fn has_no_news_after(tracker: Tracker, last: Tick) -> Bool {
-  if tracker.anchor is some(held) { held.tick <= last } else { true }
+  if tracker.anchor() is some(held) { held.tick <= last } else { true }
 }
 
 // A new bus and a new tracker start in step, with the route and terms that they were given.
@@ -55,8 +55,8 @@ pub fn tick(edit bus: Bus, edit tracker: Tracker, now: Tick, position: Point) {
 // The depot has the bus's last message, if it has sent one, or else won't show it as live.
 spec fn are_in_step_if_live(bus: Bus, tracker: Tracker) -> Bool {
   are_paired(bus, tracker)
-    and (bus.anchor is none
-      or bus.anchor == tracker.anchor
+    and (bus.anchor() is none
+      or bus.anchor() == tracker.anchor()
       or every now: Tick { tracker.sighting(now) is not :live(_) })
 }
 
@@ -104,18 +104,21 @@ spec fn is_behind(tracker: Tracker, now: Tick, stop: Int) -> Bool {
 proof fn behind_by_timetable(tracker: Tracker, now: Tick, stop: Size) {
   require stop < tracker.route.stops.size
 
-  spec stops = tracker.route.stops
-  claim if tracker.course() is some(course)
+  spec route = tracker.route
+  spec terms = tracker.terms
+  spec stops = route.stops
+  claim if tracker.course is some(course)
       and tracker.sighting(now) is :live(_)
-      and course.step_at(now) is some(step) {
-    from = if course.stop_at(now) is some(here) { stops[here].leaves } else { step }
-    course.stop_at(now) == stop or is_behind(tracker, now, stop) == (stops[stop].arrives <= from)
+      and course.step_at(route, now) is some(step) {
+    from = if course.stop_at(route, terms, now) is some(here) { stops[here].leaves } else { step }
+    course.stop_at(route, terms, now) == stop
+      or is_behind(tracker, now, stop) == (stops[stop].arrives <= from)
   }
 
-  if tracker.course() is some(course)
-      and course.is_live(now)
-      and course.step_at(now) is some(step) {
-    stop_is_on_one_side(tracker.route, step, stop)
+  if tracker.course is some(course)
+      and course.is_live(terms, now)
+      and course.step_at(route, now) is some(step) {
+    stop_is_on_one_side(route, step, stop)
   }
 }
 
@@ -166,10 +169,10 @@ pub proof fn due_after_leaving_on_bus(bus: Bus, now: Tick, here: Size, other: Si
 
 // Whether a bus is at a stop and leaving at a tick, or is on a detour and remembers that.
 spec fn is_leaving(tracker: Tracker, now: Tick, stop: Size, leaving: Int) -> Bool {
-  stop < tracker.route.stops.size and match tracker.forecast_of(now, stop) {
+  tracker.forecast(now, stop) returns answer and match answer {
     :at_stop(tick) => tick == leaving
     :on_detour =>
-      tracker.wait is some(wait) and wait.stop == stop and max(wait.ends, now) == leaving
+      tracker.course?.wait is some(wait) and wait.stop == stop and max(wait.ends, now) == leaving
     else => false
   }
 }
@@ -234,7 +237,7 @@ spec fn leaving_or_now(tracker: Tracker, now: Tick) -> Int {
   :live(place) = tracker.sighting(now) else return now
   along = place.along else return now
   here = tracker.route.stop_at(along, tracker.terms.tolerance) else return now
-  if tracker.forecast_of(now, here) is :at_stop(leaving) { leaving } else { now }
+  if tracker.forecast(now, here) returns :at_stop(leaving) { leaving } else { now }
 }
 
 // A margin takes its seconds off each due time, as far as that tick, and changes no other forecast.
@@ -266,11 +269,11 @@ pub fn recover(edit bus: Bus, edit tracker: Tracker, now: Tick, position: Point,
   proved require has_no_news_after(tracker, now)
   claim fails == ((old bus).last_tick() is some(previous) and now <= previous)
   claim are_paired(bus, tracker)
-  claim if bus.anchor != (old bus).anchor { bus.anchor == tracker.anchor }
+  claim if bus.anchor() != (old bus).anchor() { bus.anchor() == tracker.anchor() }
 
   // A doubt only outlasts a message that has the same tick as the depot's newest.
-  claim if bus.anchor != (old bus).anchor and tracker.is_in_doubt {
-    (old tracker).is_in_doubt and (old tracker).anchor?.tick == now
+  claim if bus.anchor() != (old bus).anchor() and tracker.is_in_doubt() {
+    (old tracker).is_in_doubt() and (old tracker).anchor()?.tick == now
   }
 
   // Their waits agree too if nothing was missed, or if a new message shows the bus on its route
@@ -279,7 +282,7 @@ pub fn recover(edit bus: Bus, edit tracker: Tracker, now: Tick, position: Point,
     wait_alike(bus, tracker)
   }
 
-  claim if tracker.anchor != (old tracker).anchor and is_clear_of_stops(bus, now) {
+  claim if tracker.anchor() != (old tracker).anchor() and is_clear_of_stops(bus, now) {
     wait_alike(bus, tracker)
   }
 
@@ -291,8 +294,8 @@ pub fn heartbeat(edit bus: Bus, now: Tick, position: Point, later: Tick) -> Bool
   proved require now <= later
   claim if succeeds { result }
 
-  if bus.anchor is some(anchor) and anchor.tick <= now {
-    proof predictor.same_from_later_anchor(bus.route, anchor, now, later)
+  proof if bus.anchor() is some(anchor) and anchor.tick <= now {
+    predictor.same_from_later_anchor(bus.route, anchor, now, later)
   }
 
   before = bus.guess(later)
@@ -337,7 +340,7 @@ pub fn fall_silent(
   proved require sent <= arrives < sent + (1 << 15)
   proved require now > sent + bus.terms.heartbeat_seconds + bus.terms.grace_seconds
   claim fails == ((old bus).last_tick() is some(previous) and sent <= previous)
-  claim if succeeds and bus.anchor != (old bus).anchor {
+  claim if succeeds and bus.anchor() != (old bus).anchor() {
     result is some(:stale(place, heard))
       and heard == sent
       and bus.guess(sent) == place

@@ -1,5 +1,5 @@
 // The depot's side. It keeps a Tracker for each bus.
-import ./course { Course, Wait, wait_fits }
+import ./course { Course }
 import ./forecast { Forecast, NoSuchStop, checked_stop, forecast_for }
 import ./predictor { Anchor, Place, Tick }
 import ./route { Route }
@@ -9,16 +9,10 @@ import ./wire { Refused }
 pub type Tracker {
   pub readonly route: Route,
   pub readonly terms: Terms,
-  // What the newest message said.
-  internal readonly anchor: Anchor? = none,
-  // The wait that goes with that message.
-  internal readonly wait: Wait? = none,
-  // An older message arrived while the clock was behind that one. It may have been late, or from a
-  // bus that has restarted since the clock was set back, so neither can be shown as live.
-  internal readonly is_in_doubt: Bool = false,
+  // What the messages that it has believed say.
+  internal readonly course: Course? = none,
 }
-  claim if @anchor is some(anchor) { anchor.guess.fits(@route) }
-  claim wait_fits(@wait, @route)
+  claim if @course is some(course) { course.fits(@route) }
 
 // What a good message turned out to be. An outdated one was sent before one that has already
 // arrived, and changes nothing, unless the clock is behind that one. Then the bus is stale until a
@@ -41,28 +35,26 @@ pub fn Tracker.receive(edit self, now: Tick, bytes: [u8]) -> Receipt fails Refus
   claim identical(@route, old @route) and @terms == old @terms
 
   // Neither an outdated message nor a repeat of the newest can move the bus or start a wait again.
-  claim if succeeds and result is :outdated { @anchor == old @anchor }
-  claim if @anchor == old @anchor {
-    identical(self, Tracker { ..old self, is_in_doubt: @is_in_doubt })
-  }
+  claim if succeeds and result is :outdated { @anchor() == (old self).anchor() }
+  claim if @anchor() == (old self).anchor() { @course?.wait == (old @course)?.wait }
 
   // A doubt begins when a message is outdated by one from the future. It lasts until the depot
   // believes a message with another tick.
   claim if succeeds {
-    @is_in_doubt
-      == ((result is :outdated and @anchor is some(newest) and newest.tick > now)
-        or (old @is_in_doubt and @anchor?.tick == (old @anchor)?.tick))
+    @is_in_doubt()
+      == ((result is :outdated and @anchor() is some(newest) and newest.tick > now)
+        or ((old self).is_in_doubt() and @anchor()?.tick == (old self).anchor()?.tick))
   }
 
   // The depot only ever holds what a message said, with the tick at which that was sent.
   claim fails == not (wire.decode(old @route, bytes, now) succeeds)
   claim if succeeds and result is not :outdated {
-    wire.decode(old @route, bytes, now) returns report and @anchor == report.anchor
+    wire.decode(old @route, bytes, now) returns report and @anchor() == report.anchor
   }
 
   // The receipt says what the message was, and only one that was overtaken is outdated.
   claim if succeeds and wire.decode(old @route, bytes, now) returns report {
-    if old @anchor is some(newest) and report.anchor.tick < newest.tick <= horizon {
+    if (old self).anchor() is some(newest) and report.anchor.tick < newest.tick <= horizon {
       result is :outdated
     } else {
       result == if report.kind is :heartbeat { Receipt.heartbeat } else { Receipt.correction }
@@ -71,8 +63,8 @@ pub fn Tracker.receive(edit self, now: Tick, bytes: [u8]) -> Receipt fails Refus
 
   // Newer news is never replaced by older, unless the clock has been set back by more than a bus
   // may be silent.
-  claim if old @anchor is some(before) and before.tick <= horizon {
-    @anchor is some(after) and before.tick <= after.tick <= max(before.tick, now)
+  claim if (old self).anchor() is some(before) and before.tick <= horizon {
+    @anchor() is some(after) and before.tick <= after.tick <= max(before.tick, now)
   }
 
   claim never panics
@@ -83,14 +75,13 @@ pub fn Tracker.receive(edit self, now: Tick, bytes: [u8]) -> Receipt fails Refus
 
   // An anchor that's after `now` dates from before the depot's clock was set back. Keeping it
   // shuts out every message until the clock catches up, so it's dropped if that would take long.
-  if @anchor is some(held) and report.anchor.tick < held.tick <= now + @terms.longest_silence() {
-    if held.tick > now { @is_in_doubt = true }
+  if edit @course is some(held)
+      and report.anchor.tick < held.anchor.tick <= now + @terms.longest_silence() {
+    if held.anchor.tick > now { held.is_in_doubt = true }
     return :outdated
   }
 
-  if @anchor?.tick != report.anchor.tick { @is_in_doubt = false }
-  @wait = @course()?.wait_for(report.anchor)
-  @anchor = report.anchor
+  @course = Course.after(@course, @route, @terms, report.anchor)
   match report.kind {
     :correction => :correction
     :heartbeat => :heartbeat
@@ -99,33 +90,31 @@ pub fn Tracker.receive(edit self, now: Tick, bytes: [u8]) -> Receipt fails Refus
 
 // Returns what to show at a tick. It takes constant time, and needn't be called at every tick.
 pub fn Tracker.sighting(self, now: Tick) -> Sighting {
-  claim (result is :unheard) == (@anchor is none)
+  claim (result is :unheard) == (@anchor() is none)
 
   // A bus is stale exactly when its heartbeat is overdue, or its newest message is in doubt.
-  claim if @anchor is some(last) and last.tick <= now {
+  claim if @anchor() is some(last) and last.tick <= now {
     (result is :stale(_, _))
-      == (now > last.tick + @terms.heartbeat_seconds + @terms.grace_seconds or @is_in_doubt)
+      == (now > last.tick + @terms.heartbeat_seconds + @terms.grace_seconds or @is_in_doubt())
   }
 
   // If the clock is set back to before the newest message, that's no sign of life.
-  claim if @anchor is some(last) and now < last.tick { result is :stale(_, _) }
+  claim if @anchor() is some(last) and now < last.tick { result is :stale(_, _) }
 
   // A stale bus stays where its newest message put it.
   claim if result is :stale(place, tick) {
-    @anchor is some(last) and tick == last.tick and place == last.guess.place(@route)
+    @anchor() is some(last) and tick == last.tick and place == last.guess.place(@route)
   }
 
   claim never panics
   claim never allocates
   claim terminates
 
-  anchor = @anchor else return :unheard
-
-  // Silence is counted from when the message was sent, so a late one can't revive a dead radio.
-  if 0 <= now - anchor.tick <= @terms.longest_silence() and not @is_in_doubt {
-    :live(anchor.predict(@route, now).place(@route))
+  course = @course else return :unheard
+  if course.is_live(@terms, now) {
+    :live(course.anchor.predict(@route, now).place(@route))
   } else {
-    :stale(anchor.guess.place(@route), anchor.tick)
+    :stale(course.anchor.guess.place(@route), course.anchor.tick)
   }
 }
 
@@ -151,21 +140,17 @@ pub fn Tracker.forecast(self, now: Tick, stop: Int) -> Forecast fails NoSuchStop
   claim never allocates
   claim terminates
 
-  @forecast_of(now, checked_stop(@route, stop))
+  number = checked_stop(@route, stop)
+  forecast_for(@course else return :unheard, @route, @terms, now, number)
 }
 
-internal fn Tracker.forecast_of(self, now: Tick, stop: Size) -> Forecast {
-  require stop < @route.stops.size
+internal spec fn Tracker.anchor(self) -> Anchor? { @course?.anchor }
 
-  course = @course() else return :unheard
-  if @is_in_doubt { :stale } else { forecast_for(course, now, stop) }
+internal spec fn Tracker.is_in_doubt(self) -> Bool {
+  @course is some(course) and course.is_in_doubt
 }
 
 // Whether this is what another tracker would be with no margin.
 internal spec fn Tracker.is_plain_twin_of(self, other: Tracker) -> Bool {
   identical(self, Tracker { ..other, terms: other.terms.without_margin() })
-}
-
-internal fn Tracker.course(self) -> Course? {
-  Course { route: @route, terms: @terms, anchor: try @anchor, wait: @wait }
 }
