@@ -61,7 +61,7 @@ internal fn Route.locate(
     point = @spot_at(step).point
 
     // Facing the right way counts for more than being near, and that for more than being on time.
-    surprise = if expected is some(other) { @steps_between(step, other) } else { 0 }
+    surprise = if expected is some(other) { @shorter_way(step, other, @steps) } else { 0 }
     wrong_way = if stretch.progress(motion) < 0 { 2 * tolerance } else { 0 }
     off_time = min(surprise / (8 * steps_per_second), tolerance / 2)
     doubt = (is_other_pass, wrong_way + point.distance(position) + off_time, surprise, Int(step))
@@ -116,12 +116,6 @@ fn Route.reaches(self, step: Step, position: Point, tolerance: Meters) -> Bool {
   require step < @steps
 
   @spot_at(step).point.is_within(tolerance, position)
-}
-
-// On a loop, this takes the shorter way around.
-fn Route.steps_between(self, a: Step, b: Step) -> Int {
-  apart = (a - b).abs()
-  if @is_loop { min(apart, @steps - apart) } else { apart }
 }
 
 // Returns the distance along the route of the stretch's nearest point to a position.

@@ -252,7 +252,7 @@ fn Route.nearest_along(
 
   @least_driving(position, tolerance, stretch => {
     if not is_wanted(stretch) { return none }
-    @meters_ahead(from.along, stretch.project(position)).abs()
+    @shorter_way(from.along, stretch.project(position), @meters)
   })
 }
 
@@ -326,19 +326,8 @@ fn Route.neighbor(self, index: Size, is_forward: Bool) -> Size? {
 fn Route.is_on_pass(self, track: Track, stretch: Stretch, along: Int, tolerance: Meters) -> Bool {
   // A repeated point has no direction to show that it's round a turn, so it has to be nearer.
   reach = if stretch.length == 0 { tolerance } else { 2 * tolerance }
-  @meters_ahead(track.latest.along, along).abs() <= reach
+  @shorter_way(track.latest.along, along, @meters) <= reach
     and not stretch.opposes(@stretches[track.latest.index])
-}
-
-// This is negative if `to` is behind `from`. On a loop, it takes the shorter way around.
-fn Route.meters_ahead(self, from: Size, to: Size) -> Int {
-  ahead = to - from
-  if @is_loop and 2 * ahead.abs() > @meters { ahead - ahead.sign() * @meters } else { ahead }
-}
-
-// The same, but on a loop it goes forward, however far that is.
-fn Route.meters_forward(self, from: Size, to: Size) -> Int {
-  if @is_loop and to < from { to - from + @meters } else { to - from }
 }
 
 // Whether two stretches' directions are more than 120 degrees apart.

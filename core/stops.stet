@@ -89,10 +89,8 @@ fn Route.stops_before(self, along: Int) -> Size {
   @stops.partition_point(stop => stop.along < along)
 }
 
-// On a loop, this takes the shorter way around.
 fn Route.meters_from_stop(self, number: Size, along: Int) -> Int {
-  apart = (along - @stops[number].along).abs()
-  if @is_loop { min(apart, @meters - apart) } else { apart }
+  @shorter_way(along, @stops[number].along, @meters)
 }
 
 // Whether a distance along the route is past a stop by no more than some meters. On a loop, that
@@ -100,8 +98,7 @@ fn Route.meters_from_stop(self, number: Size, along: Int) -> Int {
 internal fn Route.is_just_past(self, number: Size, along: Int, meters: Size) -> Bool {
   require number < @stops.size, 0 <= along <= @meters
 
-  past = along - @stops[number].along
-  if past >= 0 { past <= meters } else { @is_loop and past + @meters <= meters }
+  0 <= @meters_forward(@stops[number].along, along) <= meters
 }
 
 // Returns the timetable's time from a step to a stop, rounded up, or none if it won't come again.
