@@ -13,9 +13,9 @@ internal type BoxTree { nodes: List<Bounds> } where nodes.size >= 2 and nodes.si
 // Returns the number of segments.
 internal fn BoxTree.size(self) -> Size { @nodes.size / 2 }
 
-// Whether a segment's box, widened by the margin, holds a point.
-internal spec fn BoxTree.is_near(self, index: Int, point: Point, margin: Meters) -> Bool {
-  0 <= index < @size() and @nodes[@size() + index].is_near(point, margin)
+// Whether a segment's box, widened by `reach`, holds a point.
+internal spec fn BoxTree.is_near(self, index: Int, point: Point, reach: Meters) -> Bool {
+  0 <= index < @size() and @nodes[@size() + index].is_near(point, reach)
 }
 
 internal fn BoxTree.new(segments: [(Point, Point)]) -> BoxTree {
@@ -31,10 +31,10 @@ internal fn BoxTree.new(segments: [(Point, Point)]) -> BoxTree {
   BoxTree { nodes }
 }
 
-// Calls `visit` with the index of each segment whose box, widened by the margin, holds the point.
-internal fn BoxTree.each_near(self, point: Point, margin: Meters, visit: fn(Size)) {
+// Calls `visit` with the index of each segment whose box, widened by `reach`, holds the point.
+internal fn BoxTree.each_near(self, point: Point, reach: Meters, visit: fn(Size)) {
   var search = Search.new()
-  while @next_near(edit search, point, margin) is some(index) { visit(index) }
+  while @next_near(edit search, point, reach) is some(index) { visit(index) }
 }
 
 // How far a search has got. `node` is the next to look at, or 0 if there are no more.
@@ -43,11 +43,11 @@ internal type Search { node: Size }
 internal fn Search.new() -> Search { Search { node: 1 } }
 
 // Returns the next such segment. A caller that has to prove that it missed none loops over this.
-internal fn BoxTree.next_near(self, edit search: Search, point: Point, margin: Meters) -> Size? {
+internal fn BoxTree.next_near(self, edit search: Search, point: Point, reach: Meters) -> Size? {
   require search.fits(self)
   claim search.fits(self) and if result is some(index) { index < @size() } else { true }
   claim every index in 0..@size() {
-    if @is_near(index, point, margin) and (old search).has_yet_to_reach(self, index) {
+    if @is_near(index, point, reach) and (old search).has_yet_to_reach(self, index) {
       result is some(found) and (found == index or search.has_yet_to_reach(self, index))
     }
   }
@@ -57,13 +57,13 @@ internal fn BoxTree.next_near(self, edit search: Search, point: Point, margin: M
   first_leaf = @size()
   while search.node != 0 {
     invariant every leaf in first_leaf..@nodes.size {
-      if @nodes[leaf].is_near(point, margin) and is_pending(leaf, (old search).node) {
+      if @nodes[leaf].is_near(point, reach) and is_pending(leaf, (old search).node) {
         is_pending(leaf, search.node)
       }
     }
 
     node = search.node
-    is_near = @nodes[node].is_near(point, margin)
+    is_near = @nodes[node].is_near(point, reach)
     if is_near and node < first_leaf {
       prove every leaf in first_leaf..@nodes.size {
         if is_pending(leaf, node) { is_pending(leaf, 2 * node) }
@@ -76,9 +76,9 @@ internal fn BoxTree.next_near(self, edit search: Search, point: Point, margin: M
     }
 
     prove every leaf in first_leaf..@nodes.size {
-      if @nodes[leaf].is_near(point, margin) and is_under(leaf, node) { is_near and leaf == node }
+      if @nodes[leaf].is_near(point, reach) and is_under(leaf, node) { is_near and leaf == node }
     } by {
-      near_above(self, leaf, node, point, margin)
+      near_above(self, leaf, node, point, reach)
     }
 
     search.node = node_after(node)
@@ -123,11 +123,11 @@ fn Bounds.joined(self, other: Bounds) -> Bounds {
   }
 }
 
-fn Bounds.is_near(self, point: Point, margin: Meters) -> Bool {
-  (point.x + margin >= @west)
-    & (point.x - margin <= @east)
-    & (point.y + margin >= @south)
-    & (point.y - margin <= @north)
+fn Bounds.is_near(self, point: Point, reach: Meters) -> Bool {
+  (point.x + reach >= @west)
+    & (point.x - reach <= @east)
+    & (point.y + reach >= @south)
+    & (point.y - reach <= @north)
 }
 
 // The rest of this file is for the proof that a search misses nothing.
@@ -160,13 +160,13 @@ proof fn under_a_child(leaf: Int, node: Int) {
 }
 
 // What's near a box is near each box above it.
-proof fn near_above(tree: BoxTree, leaf: Int, node: Int, point: Point, margin: Meters) {
+proof fn near_above(tree: BoxTree, leaf: Int, node: Int, point: Point, reach: Meters) {
   require 1 <= leaf < tree.nodes.size, 1 <= node < tree.nodes.size
-  claim if is_under(leaf, node) and tree.nodes[leaf].is_near(point, margin) {
-    tree.nodes[node].is_near(point, margin)
+  claim if is_under(leaf, node) and tree.nodes[leaf].is_near(point, reach) {
+    tree.nodes[node].is_near(point, reach)
   }
 
-  if leaf > 1 { near_above(tree, leaf / 2, node, point, margin) }
+  if leaf > 1 { near_above(tree, leaf / 2, node, point, reach) }
 }
 
 spec fn Bounds.covers(self, other: Bounds) -> Bool {

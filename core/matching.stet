@@ -118,33 +118,6 @@ fn Route.reaches(self, step: Step, position: Point, tolerance: Meters) -> Bool {
   @spot_at(step).point.is_within(tolerance, position)
 }
 
-// Returns the distance along the route of the stretch's nearest point to a position.
-fn Stretch.project(self, position: Point) -> Int {
-  east = @to.x - @from.x
-  north = @to.y - @from.y
-  ahead = (position.x - @from.x) * east + (position.y - @from.y) * north
-  whole = east * east + north * north
-  if ahead <= 0 { return @along }
-  if ahead >= whole { return @along + @span }
-  @along + Int((i128(ahead) * @span + whole / 2) / whole)
-}
-
-// Returns the step at which the bus gets to a distance along the route, before any wait there.
-fn Stretch.step_at(self, along: Int) -> Step {
-  if along == @along { return @departs }
-  @departs + max(0, divide_rounded((along - @along) * @drive, @span) - 1)
-}
-
-// Returns how many meters of a motion were in the stretch's direction.
-fn Stretch.progress(self, motion: Motion) -> Int {
-  if @length == 0 { return 0 }
-  @dot(motion) / @length
-}
-
-fn Stretch.dot(self, motion: Motion) -> Int {
-  (@to.x - @from.x) * motion.east + (@to.y - @from.y) * motion.north
-}
-
 // Returns how fast a motion was, as a percentage of the usual speed at a step. It's none if the
 // bus has only just been seen, or the route goes nowhere.
 internal fn Route.percent_of_usual(self, step: Step, motion: Motion) -> i128? {

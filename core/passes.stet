@@ -329,32 +329,3 @@ fn Route.is_on_pass(self, track: Track, stretch: Stretch, along: Int, tolerance:
   @shorter_way(track.latest.along, along, @meters) <= reach
     and not stretch.opposes(@stretches[track.latest.index])
 }
-
-// Whether two stretches' directions are more than 120 degrees apart.
-fn Stretch.opposes(self, other: Stretch) -> Bool {
-  east = (@to.x - @from.x) * (other.to.x - other.from.x)
-  north = (@to.y - @from.y) * (other.to.y - other.from.y)
-  2 * (east + north) < -@length * other.length
-}
-
-fn Stretch.is_within(self, limit: Meters, position: Point) -> Bool {
-  @squared_distance(position) <= limit * limit
-}
-
-// Whether a position is within a limit, with a meter to spare.
-fn Stretch.is_well_within(self, limit: Meters, position: Point) -> Bool {
-  limit >= 1 and @is_within(limit - 1, position)
-}
-
-// Returns the square of the distance to the stretch's nearest point, rounded down. It's the same
-// for both ways along a street.
-fn Stretch.squared_distance(self, position: Point) -> i128 {
-  (east, north) = (@to.x - @from.x, @to.y - @from.y)
-  (x, y) = (position.x - @from.x, position.y - @from.y)
-  ahead = x * east + y * north
-  whole = east * east + north * north
-  if ahead <= 0 { return @from.squared_distance(position) }
-  if ahead >= whole { return @to.squared_distance(position) }
-  aside = i128(x * north - y * east)
-  aside * aside / whole
-}
