@@ -1,5 +1,4 @@
-// A stretch's geometry: how near a position is to it, where along it that is, and which way it
-// goes.
+// A stretch's geometry: how near a position is, where along it that is, and which way it goes.
 part of route
 
 fn Stretch.is_within(self, limit: Meters, position: Point) -> Bool {
