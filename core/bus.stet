@@ -126,17 +126,12 @@ internal fn Bus.last_tick(self) -> Tick? { (try @trail)[0].tick }
 // Returns the track with a new position added, or none if the bus's pass isn't known.
 fn Bus.follow(self, now: Tick, position: Point) -> Track? {
   previous = @last_tick() else return @route.track_from_start(position, @terms.tolerance)
-  before = try @track
-  skipped_ticks = now - previous - 1
-  after = try @route.follow(before, position, @terms.tolerance, skipped_ticks)
-
-  // A detour that ends somewhere else may have turned the bus around.
-  rejoins = @course?.anchor.guess is some(:off_route(_))
-    and not position.is_within(@terms.tolerance, before.position())
-  has_turned = rejoins
-    and @route.contradicts(after, @motion(now, position))
-    and not @route.is_explained_by_gap(before, after, @terms.tolerance, skipped_ticks)
-  if has_turned { none } else { after }
+  (track, skipped_ticks) = (try @track, now - previous - 1)
+  if @course?.anchor.guess is some(:off_route(_)) {
+    @route.rejoin(track, position, @terms.tolerance, skipped_ticks, () => @motion(now, position))
+  } else {
+    @route.follow(track, position, @terms.tolerance, skipped_ticks)
+  }
 }
 
 // Returns the kind of message to send, if any, and the guess for this tick once that's sent.

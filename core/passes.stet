@@ -2,10 +2,8 @@
 //
 // This goes by every position, and not by the shared guess. Between two corrections, a bus can
 // reach its farthest point or round a turn, and the guess can round a turn that the bus hasn't.
+// What a gap in positions changes is in gaps.stet.
 part of route
-
-// The farthest that a bus is thought to drive in a tick that has no position. It's 108 km/h.
-const meters_per_skipped_tick = 30
 
 internal type Track {
   latest: Mark,
@@ -22,6 +20,27 @@ fn Track.new(mark: Mark, is_reversed: Bool = false) -> Track {
 // Whether the track is on stretches that the route has.
 internal spec fn Track.fits(self, route: Route) -> Bool {
   @latest.index < route.stretches.size and @farthest.index < route.stretches.size
+}
+
+// What a bus has done since its track's last position, and where that has put it.
+type Move =
+  | drove_on(Mark)
+  // It's behind its farthest point, but by too little for a turn.
+  | drifted_back(Mark)
+  | turned_back(Mark)
+  // The mark is on the way back.
+  | rounded_turnaround(Mark)
+  // The mark is much farther by the route than the bus has moved, so it's on another pass.
+  | jumped(Mark)
+
+spec fn Move.fits(self, route: Route) -> Bool {
+  match self {
+    :drove_on(mark)
+      | :drifted_back(mark)
+      | :turned_back(mark)
+      | :rounded_turnaround(mark)
+      | :jumped(mark) => mark.index < route.stretches.size
+  }
 }
 
 // Starts to follow a bus on the pass that has a step.
@@ -58,73 +77,94 @@ internal fn Route.follow(
   claim if result is some(next) { next.fits(self) }
   claim never panics
 
-  farthest = track.farthest
-  latest = @mark_on_pass(track, position, tolerance, skipped_ticks)
-    else return @driven_on_unseen(track, position, tolerance, skipped_ticks)
-  if @past_turnaround(track, latest, tolerance) is some(other) { return Track.new(other) }
-
-  gone_back = -@meters_gained(track, latest)
-  has_turned =
-    gone_back > tolerance and gone_back - @corner_drift(farthest, latest, tolerance) > tolerance
-  if has_turned and @driven_on_unseen(track, position, tolerance, skipped_ticks) is some(onward) {
-    return onward
+  seen = try @move_to(track, position, tolerance)
+  move = if skipped_ticks == 0 {
+    seen
+  } else {
+    @move_across_gap(track, seen, tolerance, skipped_ticks)
   }
 
-  is_reversed = track.is_reversed != has_turned
-  if is_reversed and @opposite(latest, latest.index, tolerance) is some(other) {
+  next = match move {
+    :drove_on(mark) => Track.new(mark, track.is_reversed)
+    :drifted_back(mark) => Track { ..track, latest: mark }
+    :turned_back(mark) => Track.new(mark, not track.is_reversed)
+    :rounded_turnaround(mark) => Track.new(mark)
+    :jumped(_) => return none
+  }
+
+  // A bus is only followed backward until there's a pass that goes its way.
+  if next.is_reversed and @opposite(next.latest, next.latest.index, tolerance) is some(other) {
     return Track.new(other)
   }
 
-  if has_turned or gone_back <= 0 {
-    Track.new(latest, is_reversed)
-  } else {
-    Track { ..track, latest }
-  }
+  next
 }
 
-// If a bus seems to have gone back after a gap in its positions, this returns its track on the
-// first pass that it had time to drive on to.
-fn Route.driven_on_unseen(
+// The same, for a bus that's shown on a detour. One that rejoins its route somewhere else may have
+// turned around on the way, so it loses its pass if it's moving against that.
+internal fn Route.rejoin(
   self,
   track: Track,
   position: Point,
   tolerance: Meters,
   skipped_ticks: Size,
+  measure_motion: fn() -> Motion,
 ) -> Track? {
-  claim if result is some(next) { next.fits(self) }
+  proved require track.fits(self)
 
-  if skipped_ticks == 0 { return none }
-
-  // What's no more than the tolerance ahead is the pass that it seems to have gone back along.
-  mark = try @least_driving(position, tolerance, stretch => {
-    meters = @meters_forward(track.farthest.along, stretch.project(position))
-    if meters > tolerance { meters } else { none }
-  })
-
-  if @had_time_for(track, mark, skipped_ticks) { Track.new(mark) } else { none }
+  next = try @follow(track, position, tolerance, skipped_ticks)
+  has_turned = not position.is_within(tolerance, track.latest.position)
+    and @contradicts(next, measure_motion())
+    and not @is_explained_by_gap(track, next, tolerance, skipped_ticks)
+  if has_turned { none } else { next }
 }
 
-// Whether a bus could have driven on to a mark in the ticks that it missed. One bad position can
-// reverse a track, and to drive that on would lead to an earlier pass.
-fn Route.had_time_for(self, track: Track, mark: Mark, skipped_ticks: Size) -> Bool {
-  meters = @meters_forward(track.farthest.along, mark.along)
-  not track.is_reversed and 0 < meters <= skipped_ticks * meters_per_skipped_tick
+// Whether a motion is clearly against the way that a track has the bus going.
+fn Route.contradicts(self, track: Track, motion: Motion) -> Bool {
+  proved require track.fits(self)
+
+  progress = @stretches[track.latest.index].progress(motion)
+  against = if track.is_reversed { progress } else { -progress }
+
+  // A bus that comes in from the side is hardly going either way.
+  4 * against > max(motion.east.abs(), motion.north.abs())
 }
 
-// Whether a bus could have driven on unseen from one track to the next, and would have gone back if
-// it were going the other way.
-internal fn Route.is_explained_by_gap(
-  self,
-  before: Track,
-  after: Track,
-  tolerance: Meters,
-  skipped_ticks: Size,
-) -> Bool {
-  proved require after.fits(self)
+// Returns what a bus has done to get straight to a position, or none if that's off the route.
+fn Route.move_to(self, track: Track, position: Point, tolerance: Meters) -> Move? {
+  proved require track.fits(self)
+  claim if result is some(move) { move.fits(self) }
+  claim never panics
 
-  if not @had_time_for(before, after.latest, skipped_ticks) { return false }
-  other = @opposite(after.latest, after.latest.index, tolerance) else return true
-  @meters_gained(before, other) < -tolerance and not @had_time_for(before, other, skipped_ticks)
+  farthest = track.farthest
+  if @stretches[farthest.index].is_within(tolerance, position) {
+    return @move_along_pass(track, @slide(farthest.index, position, tolerance), tolerance)
+  }
+
+  mark = try @nearest_along(farthest, position, tolerance, _ => true)
+  if @meters_gained(track, mark).abs() > track.reach(position, tolerance) { return :jumped(mark) }
+  @move_along_pass(track, mark, tolerance)
+}
+
+// Returns the most meters by the route that a position can be from the farthest one, and still be
+// on its pass.
+fn Track.reach(self, position: Point, tolerance: Meters) -> Int {
+  2 * (@farthest.position.distance(position) + tolerance)
+}
+
+// Returns what a bus has done to get to a mark on its own pass.
+fn Route.move_along_pass(self, track: Track, mark: Mark, tolerance: Meters) -> Move {
+  proved require track.fits(self), mark.index < @stretches.size
+  claim result.fits(self)
+  claim never panics
+
+  gone_back = -@meters_gained(track, mark)
+  if gone_back <= 0 { return :drove_on(mark) }
+  if @past_turnaround(track, mark, tolerance) is some(other) { return :rounded_turnaround(other) }
+
+  has_turned =
+    gone_back > tolerance and gone_back - @corner_drift(track.farthest, mark, tolerance) > tolerance
+  if has_turned { :turned_back(mark) } else { :drifted_back(mark) }
 }
 
 // If a bus seems to have gone back because it went round a turnaround, this returns its mark on the
@@ -179,44 +219,10 @@ fn Route.corner_drift(self, a: Mark, b: Mark, tolerance: Meters) -> Int {
   }
 }
 
-// Whether a motion is clearly against the way that a track has the bus going.
-internal fn Route.contradicts(self, track: Track, motion: Motion) -> Bool {
-  proved require track.fits(self)
-
-  progress = @stretches[track.latest.index].progress(motion)
-  against = if track.is_reversed { progress } else { -progress }
-
-  // A bus that comes in from the side is hardly going either way.
-  4 * against > max(motion.east.abs(), motion.north.abs())
-}
-
-internal fn Track.position(self) -> Point { @latest.position }
-
 // Returns how far a mark is beyond a track's farthest, in the way that the bus is going.
 fn Route.meters_gained(self, track: Track, mark: Mark) -> Int {
   ahead = @meters_ahead(track.farthest.along, mark.along)
   if track.is_reversed { -ahead } else { ahead }
-}
-
-// Matches a position to the pass that a track is on.
-fn Route.mark_on_pass(
-  self,
-  track: Track,
-  position: Point,
-  tolerance: Meters,
-  skipped_ticks: Size,
-) -> Mark? {
-  from = track.farthest
-  if @stretches[from.index].is_within(tolerance, position) {
-    return @slide(from.index, position, tolerance)
-  }
-
-  // What's much farther by the route than the bus has moved is another pass, unless it had time to
-  // drive on round a bend unseen.
-  mark = try @nearest_along(from, position, tolerance, _ => true)
-  reach = 2 * (from.position.distance(position) + tolerance)
-  unseen = skipped_ticks * meters_per_skipped_tick
-  if -reach <= @meters_gained(track, mark) <= reach + unseen { mark } else { none }
 }
 
 // Whether a correction to a distance along a stretch keeps the bus on its pass. It may go to either

@@ -2,7 +2,7 @@
 // moment of a trip.
 //
 // The bus and the depot must get the same answers on any machine, so there are only integers here.
-part geometry, loops, marks, matching, passes, rounding, stops, truth
+part gaps, geometry, loops, marks, matching, passes, rounding, stops, truth
 
 import crc
 import ./box_tree { BoxTree, Search }
