@@ -10,6 +10,22 @@ internal data Motion { east: Offset, north: Offset, seconds: Size }
 // The difference of two coordinates.
 internal type Offset = Int where -(1 << 26) < it < 1 << 26
 
+// Being this far from the expected time counts as much against a step as being a meter away. The
+// figure is a judgment. It makes a few seconds count for nothing, and a minute for about the gap
+// between two lanes.
+const seconds_per_meter_of_misfit = 8
+
+// A step that a bus could be shown at. The least is the best, going by these fields in order.
+type Candidate {
+  is_other_pass: Bool,
+  // The meters from the position, and more if it faces the wrong way or is off the expected time.
+  misfit: Int,
+  steps_from_expected: Int,
+  step: Step,
+}
+
+Candidate is Ordered
+
 // Returns a step whose spot is within the tolerance of a position, or none if it's off the route.
 // `expected` is the step that the bus was thought to be at. With a track, its pass comes first.
 internal fn Route.locate(
@@ -39,10 +55,8 @@ internal fn Route.locate(
     reaching_step_is_sure_match(self, step, position, tolerance)
   }
 
-  var best: Step? = none, least_doubt = (true, Int.max_value(), 0, 0)
-  var search = Search.new()
+  var best: Candidate? = none, search = Search.new()
   while @boxes.next_near(edit search, position, tolerance) is some(index) {
-    invariant if best is none { least_doubt.0 and least_doubt.1 == Int.max_value() }
     invariant best is not none or every near in 0..@steps {
       if @clearly_reaches(near, position, tolerance) {
         search.has_yet_to_reach(@boxes, @index_at(near))
@@ -58,17 +72,22 @@ internal fn Route.locate(
     if is_other_pass and not stretch.is_well_within(tolerance, position) { continue }
 
     step = @step_near(index, position, tolerance) else continue
-    point = @spot_at(step).point
+    steps_from_expected = if expected is some(other) {
+      @shorter_way(step, other, @steps)
+    } else {
+      0
+    }
 
     // Facing the right way counts for more than being near, and that for more than being on time.
-    surprise = if expected is some(other) { @shorter_way(step, other, @steps) } else { 0 }
     wrong_way = if stretch.progress(motion) < 0 { 2 * tolerance } else { 0 }
-    off_time = min(surprise / (8 * steps_per_second), tolerance / 2)
-    doubt = (is_other_pass, wrong_way + point.distance(position) + off_time, surprise, Int(step))
-    if doubt < least_doubt { (best, least_doubt) = (some(step), doubt) }
+    off_time = steps_from_expected / (seconds_per_meter_of_misfit * steps_per_second)
+    misfit = wrong_way + @spot_at(step).point.distance(position) + min(off_time, tolerance / 2)
+    candidate = Candidate { is_other_pass, misfit, steps_from_expected, step }
+    if best is some(other) and other < candidate { continue }
+    best = candidate
   }
 
-  best
+  best?.step
 }
 
 // Returns a step whose spot is on the stretch at an index, and within the tolerance of a position.
