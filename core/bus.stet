@@ -47,7 +47,7 @@ pub fn Bus.observe(edit self, now: Tick, position: Point) -> Message? fails OutO
   spec is_due =
     (old self).anchor() is some(last) and now - last.tick >= (old @terms).heartbeat_seconds
 
-  claim fails == ((old self).last_tick() is some(previous) and now <= previous)
+  claim fails == (old self).is_out_of_order(now)
   claim if fails { identical(self, old self) }
   claim identical(@route, old @route) and @terms == old @terms
 
@@ -115,6 +115,11 @@ pub fn Bus.forecast(self, now: Tick, stop: Int) -> Forecast fails NoSuchStop {
 }
 
 internal spec fn Bus.anchor(self) -> Anchor? { @course?.anchor }
+
+// Whether a tick doesn't come after the last one that the bus observed.
+internal spec fn Bus.is_out_of_order(self, tick: Tick) -> Bool {
+  @last_tick() is some(previous) and tick <= previous
+}
 
 // Whether this is what another bus would be with no margin.
 internal spec fn Bus.is_plain_twin_of(self, other: Bus) -> Bool {
