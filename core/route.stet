@@ -270,6 +270,25 @@ fn Route.index_at(self, step: Step) -> Size {
   index
 }
 
+// A step that's in a stretch's time belongs to no other.
+proof fn stretch_has_its_steps(route: Route, index: Size, step: Step) {
+  require index < route.stretches.size
+  require route.stretches[index].departs <= step < route.stretches[index].ends
+  claim step < route.steps and route.index_at(step) == index
+
+  found = route.index_at(step)
+  if found != index {
+    stretches_are_in_order(route, min(found, index), max(found, index))
+  }
+}
+
+proof fn stretches_are_in_order(route: Route, first: Int, second: Int) {
+  require 0 <= first < second < route.stretches.size
+  claim route.stretches[first].ends <= route.stretches[second].departs
+
+  if first + 1 < second { stretches_are_in_order(route, first, second - 1) }
+}
+
 // A step's spot is where the bus is as the step ends, so the last one is at the very end.
 fn Stretch.spot_at(self, step: Step) -> Spot {
   require @departs <= step
