@@ -131,12 +131,10 @@ internal fn Bus.last_tick(self) -> Tick? { (try @trail)[0].tick }
 // Returns the track with a new position added, or none if the bus's pass isn't known.
 fn Bus.follow(self, now: Tick, position: Point) -> Track? {
   previous = @last_tick() else return @route.track_from_start(position, @terms.tolerance)
-  (track, skipped_ticks) = (try @track, now - previous - 1)
-  if @course?.anchor.guess is some(:off_route(_)) {
-    @route.rejoin(track, position, @terms.tolerance, skipped_ticks, () => @motion(now, position))
-  } else {
-    @route.follow(track, position, @terms.tolerance, skipped_ticks)
-  }
+  (before, skipped_ticks) = (try @track, now - previous - 1)
+  after = try @route.follow(before, position, @terms.tolerance, skipped_ticks)
+  if @course?.anchor.guess is not some(:off_route(_)) { return after }
+  @route.rejoin(before, after, @terms.tolerance, skipped_ticks, @motion(now, position))
 }
 
 // Returns the kind of message to send, if any, and the guess for this tick once that's sent.

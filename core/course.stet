@@ -34,7 +34,7 @@ internal spec fn Course.fits(self, route: Route) -> Bool {
 // Returns the course once the bus has sent the next message, or the depot has believed it.
 internal fn Course.after(previous: Course?, route: Route, terms: Terms, next: Anchor) -> Course {
   proved require next.guess.fits(route), if previous is some(course) { course.fits(route) }
-  claim result.fits(route)
+  claim result.anchor == next and result.fits(route)
 
   course = previous else return Course { anchor: next }
   Course {

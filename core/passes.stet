@@ -100,23 +100,22 @@ internal fn Route.follow(
   next
 }
 
-// The same, for a bus that's shown on a detour. One that rejoins its route somewhere else may have
-// turned around on the way, so it loses its pass if it's moving against that.
+// Takes a bus's tracks before and after a detour, and returns the second unless it's going the
+// wrong way. One that rejoins its route somewhere else may have turned around meanwhile.
 internal fn Route.rejoin(
   self,
-  track: Track,
-  position: Point,
+  before: Track,
+  after: Track,
   tolerance: Meters,
   skipped_ticks: Size,
-  measure_motion: fn() -> Motion,
+  motion: Motion,
 ) -> Track? {
-  proved require track.fits(self)
+  proved require after.fits(self)
 
-  next = try @follow(track, position, tolerance, skipped_ticks)
-  has_turned = not position.is_within(tolerance, track.latest.position)
-    and @contradicts(next, measure_motion())
-    and not @is_explained_by_gap(track, next, tolerance, skipped_ticks)
-  if has_turned { none } else { next }
+  has_turned = not after.latest.position.is_within(tolerance, before.latest.position)
+    and @contradicts(after, motion)
+    and not @is_explained_by_gap(before, after, tolerance, skipped_ticks)
+  if has_turned { none } else { after }
 }
 
 // Whether a motion is clearly against the way that a track has the bus going.
