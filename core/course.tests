@@ -1,5 +1,5 @@
 import ./predictor { Pace, usual_pace }
-import ./samples { at, leg, route_a, route_b }
+import ./samples { at, leg, readme_route, shuttle_loop }
 
 fn on_route(tick: Tick, step: Step, pace: Pace = usual_pace) -> Anchor {
   Anchor { tick, guess: :on_route(step, pace) }
@@ -10,18 +10,18 @@ fn Course.leaving_after(self, route: Route, terms: Terms, next: Anchor) -> WaitE
   Course.after(self, route, terms, next).wait_ends_at(route, terms, next.tick, 0)
 }
 
-// Route A's timetable gets to stop 0 at this step.
+// The timetable of README.md's route gets to stop 0 at this step.
 const at_first_stop = 100 * 16 - 1
 
 test "a wait starts when the guess comes within the tolerance" {
-  (route, terms) = (route_a(), Terms {})
+  (route, terms) = (readme_route(), Terms {})
   course = Course { anchor: on_route(60, 960) }
   expect course.stop_at(route, terms, each(96, 124)) is none
   expect course.wait_ends_at(route, terms, each(97..124), 0) == 117
 }
 
 test "a wait goes on across a loop's start" {
-  (route, terms) = (route_b(), Terms { heartbeat_seconds: 600 })
+  (route, terms) = (shuttle_loop(), Terms { heartbeat_seconds: 600 })
   course = Course { anchor: on_route(0, 350 * 16) }
   expect course.stop_at(route, terms, 72) == 3
     and course.wait_ends_at(route, terms, each(7..73), 3) == 67
@@ -29,7 +29,7 @@ test "a wait goes on across a loop's start" {
 }
 
 test "a message that puts the bus back keeps its wait, unless it's overdue" {
-  (route, terms) = (route_a(), Terms {})
+  (route, terms) = (readme_route(), Terms {})
   wait = Wait { stop: 0, ends: 120 }
   course = Course { anchor: on_route(100, at_first_stop), wait }
   expect course.leaving_after(route, terms, on_route(each(100, 110, 130, 170), at_first_stop))
@@ -38,7 +38,7 @@ test "a message that puts the bus back keeps its wait, unless it's overdue" {
 }
 
 test "the wait starts again if the guess reached another stop before the message's tick" {
-  (route, terms) = (route_a(), Terms { heartbeat_seconds: 600 })
+  (route, terms) = (readme_route(), Terms { heartbeat_seconds: 600 })
   course = Course { anchor: on_route(100, at_first_stop) }
   expect course.stop_at(route, terms, 176) is none and course.stop_at(route, terms, 177) == 1
   expect course.leaving_after(route, terms, on_route(177, at_first_stop)) == 100

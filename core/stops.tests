@@ -1,5 +1,5 @@
 import ./route { Route }
-import ./samples { at, leg, route_a, route_b }
+import ./samples { at, leg, readme_route, shuttle_loop }
 
 fn listed(route: Route) -> List<(Int, Int, Int, Int)> {
   route.stops.map(
@@ -8,13 +8,13 @@ fn listed(route: Route) -> List<(Int, Int, Int, Int)> {
 }
 
 test "a route's stops are where it waits, and its end if it isn't a loop" {
-  expect listed(route_a()) == [(1000, 0, 1000, 20), (1000, 500, 1500, 0)]
+  expect listed(readme_route()) == [(1000, 0, 1000, 20), (1000, 500, 1500, 0)]
   expect listed(Route.new(at(0, 0), [leg(10, 0), leg(30, 0, 5)])) == [(30, 0, 30, 5)]
   expect listed(Route.new(at(0, 0), [leg(10, 0, 65_535)])) == [(10, 0, 10, 65_535)]
 }
 
 test "a place that's served twice is two stops" {
-  expect listed(route_b())
+  expect listed(shuttle_loop())
     == [(500, 0, 500, 20), (1000, 0, 1000, 120), (500, 0, 1500, 20), (0, 0, 2000, 60)]
 }
 
@@ -24,10 +24,10 @@ test "a loop may have no stops" {
 }
 
 test "a bus is at a stop up to exactly the tolerance away, even across a loop's start" {
-  expect route_a().stop_at(each(970, 1000, 1030), 30) == 0
-  expect route_a().stop_at(each(0, 969, 1031), 30) is none
-  expect route_b().stop_at(each(1970, 2000, 0, 30), 30) == 3
-  expect route_b().stop_at(each(1969, 31), 30) is none
+  expect readme_route().stop_at(each(970, 1000, 1030), 30) == 0
+  expect readme_route().stop_at(each(0, 969, 1031), 30) is none
+  expect shuttle_loop().stop_at(each(1970, 2000, 0, 30), 30) == 3
+  expect shuttle_loop().stop_at(each(1969, 31), 30) is none
 }
 
 test "the nearest stop wins, and then the lowest number" {

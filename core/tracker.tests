@@ -1,5 +1,5 @@
 import ./predictor { usual_pace }
-import ./samples { at, corner }
+import ./samples { corner, place }
 import ./wire { Kind, Report }
 
 // A message that puts the bus some meters along the corner route's first leg.
@@ -7,8 +7,6 @@ fn message(tick: Tick, meters: Int, kind: Kind = :correction) -> List<u8> {
   anchor = Anchor { tick, guess: :on_route(meters * 16 / 10 - 1, usual_pace) }
   copy wire.encode(corner(), Report { kind, anchor }).bytes()
 }
-
-fn place(meters: Int) -> Place { Place { point: at(meters, 0), along: meters } }
 
 test "a bus is unheard, then live, then stale, and then live again" {
   var tracker = Tracker.new(corner())

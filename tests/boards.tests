@@ -1,17 +1,17 @@
 import surprises { Forecast, Row, Tracker, board }
-import ../core/samples { at, route_a, route_b }
+import ../core/samples { at, readme_route, shuttle_loop }
 import ./pair { on_time_until, seen_once }
 
 fn row(bus: Int, stop: Int, forecast: Forecast) -> Row { Row { bus, stop, forecast } }
 
-fn on_a(now: Int, x: Int, y: Int) -> Tracker { seen_once(route_a(), now, x, y).tracker }
+fn on_a(now: Int, x: Int, y: Int) -> Tracker { seen_once(readme_route(), now, x, y).tracker }
 
 fn fleet() -> List<Tracker> {
   [
     on_a(100, 400, 0),
     on_a(0, 400, 0),
     on_time_until(100).tracker,
-    Tracker.new(route_a()),
+    Tracker.new(readme_route()),
     on_a(100, 1000, 0),
     on_a(100, 1000, 200),
     on_a(100, 400, 300),
@@ -46,7 +46,7 @@ test "buses at the stop go by when they leave, and come before one that's due so
 }
 
 test "stale buses and those on a detour go together, by place in the list and then by stop" {
-  (detour, stale) = (seen_once(route_b(), 100, 0, 300).tracker, on_time_until(0).tracker)
+  (detour, stale) = (seen_once(shuttle_loop(), 100, 0, 300).tracker, on_time_until(0).tracker)
   expect board([detour, stale, detour], 100, at(500, 0), 0) == [
     row(0, 0, :on_detour),
     row(0, 2, :on_detour),

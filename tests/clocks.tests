@@ -1,10 +1,8 @@
 // What the depot shows after the shared clock is set back, through the package's public calls.
 import random
-import surprises { Place, Route, Row, Terms, board }
-import ../core/samples { at, leg, route_l }
+import surprises { Route, Row, Terms, board }
+import ../core/samples { at, leg, layover_route, place }
 import ./pair { Pair }
-
-fn place(x: Int) -> Place { Place { point: at(x, 0), along: x } }
 
 test "a bus that restarts on a clock that's set back is stale until it sends something newer" {
   var pair = Pair.new(Route.new(at(0, 0), [leg(5000, 0)]))
@@ -25,7 +23,7 @@ test "a bus that restarts on a clock that's set back is stale until it sends som
 
 test "so is one that doesn't restart, if an old message arrives while the clock is behind" {
   has_copy = each(true, false)
-  var pair = Pair.new(route_l())
+  var pair = Pair.new(layover_route())
   first = try pair.bus.observe(0, at(0, 0))
   _ = pair.tracker.receive(0, first.bytes())
   for now in 1..=110 { pair.observe(now, 10 * min(now, 40), 0) }
@@ -39,7 +37,7 @@ test "so is one that doesn't restart, if an old message arrives while the clock 
 }
 
 test "a bus that was only stale because of a doubt goes on with its wait" {
-  var pair = Pair.new(route_l())
+  var pair = Pair.new(layover_route())
   first = try pair.bus.observe(0, at(0, 0))
   _ = pair.tracker.receive(0, first.bytes())
   for now in 1..=130 { pair.observe(now, 10 * min(now, 100), 0) }
@@ -56,7 +54,7 @@ test "on any clock, a bus is live exactly when its last message is known to be t
   var rng = random.new(seed)
   terms = Terms { heartbeat_seconds: u32(rng.between(1, 12)), grace_seconds: u32(rng.below(4)) }
   longest_silence = Int(terms.heartbeat_seconds) + terms.grace_seconds
-  var pair = Pair.new(route_l(), terms), now = 100_000, x = 0, speed = 10
+  var pair = Pair.new(layover_route(), terms), now = 100_000, x = 0, speed = 10
   var newest = 0, is_known = true
   for _ in 0..1000 {
     now += 1

@@ -1,13 +1,12 @@
 // When a bus is shown on a detour. Distances from the route are worked out here, in floats.
 import random
-import surprises { Bus, Leg, Place, Point, Route, Terms, Tracker }
-
-fn at(x: Int, y: Int) -> Point { Point { x, y } }
+import surprises { Bus, Place, Point, Terms, Tracker }
+import ../core/samples { at, route_through }
 
 // Returns what the depot shows after two positions that are 10 ticks apart. The route starts at
 // (0, 0), and is driven at 10 m a second.
 fn shown_after(corners: [Point], first: Point, second: Point) -> Place {
-  route = Route.new(at(0, 0), corners.map(to => Leg { to, kmh: 36 }))
+  route = route_through(corners)
   var bus = Bus.new(route), tracker = Tracker.new(route)
   for (now, position) in [(0, first), (10, second)] {
     message = bus.observe(now, position) else panic("both positions are surprises")
@@ -62,17 +61,17 @@ fn tangle(edit rng: random.Rng) -> List<Point> {
 type Tolerance = Int where 0 <= it <= 60
 
 // At these speeds, the timetable's steps are at most about a meter apart.
-type TownSpeed = u8 where 5 <= it <= 60
+type FineStepSpeed = u8 where 5 <= it <= 60
 
 test "a bus is on a detour only if its whole route is too far, apart from 2 m of rounding" (
   tolerance: Tolerance,
-  kmh: TownSpeed,
+  kmh: FineStepSpeed,
   seed: u32,
 ) {
   var rng = random.new(seed)
   for _ in 0..30 {
     points = tangle(edit rng)
-    route = Route.new(points[0], points[1..].map(to => Leg { to, kmh }))
+    route = route_through(points[1..], kmh)
     var bus = Bus.new(route, Terms { tolerance }), now = 0, position = points[0]
     for _ in 0..100 {
       now += rng.between(1, 10)

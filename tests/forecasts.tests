@@ -1,10 +1,10 @@
 // Examples of forecasts, through the package's public calls.
 import surprises { Forecast, NoSuchStop, Route, Terms }
-import ../core/samples { at, leg, route_a }
+import ../core/samples { at, leg, readme_route }
 import ./pair { Pair, on_time_until, seen_once }
 
 test "a new bus is unheard, and a number that isn't a stop's is refused" {
-  var pair = Pair.new(route_a())
+  var pair = Pair.new(readme_route())
   expect pair.forecasts(0) == [:unheard, :unheard]
   if each(false, true) { pair.observe(0, 0, 0) }
   number = each(2, -1, Int.min_value(), Int.max_value())
@@ -13,7 +13,7 @@ test "a new bus is unheard, and a number that isn't a stop's is refused" {
 }
 
 test "a red light puts the stops off, until the bus is stale" {
-  var pair = Pair.new(route_a())
+  var pair = Pair.new(readme_route())
   for now in 0..=110 {
     pair.observe(now, 10 * min(now, 40), 0)
     if now == 20 { expect pair.forecasts(20) == [:due(100), :due(180)] }
@@ -26,7 +26,7 @@ test "a red light puts the stops off, until the bus is stale" {
 
 test "drift at a stop moves no forecast, whenever it's first asked for" {
   first_asked = each(96, 110)
-  var pair = Pair.new(route_a())
+  var pair = Pair.new(readme_route())
   for now in 0..=140 {
     (x, y) = if now <= 100 { (10 * now, 0) } else if now % 2 == 1 { (996, 0) } else { (1000, 4) }
     pair.observe(now, x, y)
@@ -39,7 +39,7 @@ test "drift at a stop moves no forecast, whenever it's first asked for" {
 }
 
 test "a wait doesn't start again when a guess that drove on is put back" {
-  var pair = Pair.new(route_a())
+  var pair = Pair.new(readme_route())
   for now in 0..=135 {
     if now % 15 == 0 { pair.observe(now, 10 * min(now, 100), 0) }
     if now == 100 { expect pair.forecasts(now)[0] == :at_stop(117) }
@@ -50,14 +50,14 @@ test "a wait doesn't start again when a guess that drove on is put back" {
 }
 
 test "a bus that's first heard at a stop is leaving now" {
-  expect seen_once(route_a(), 100, 1000, 30).forecasts(100) == [:at_stop(100), :due(160)]
-  expect seen_once(route_a(), 100, 1000, 31).forecasts(100) == [:passed, :due(157)]
-  expect seen_once(route_a(), 100, 1000, 500).forecasts(100) == [:passed, :at_stop(100)]
-  expect seen_once(route_a(), 100, 400, 300).forecasts(100) == [:on_detour, :on_detour]
+  expect seen_once(readme_route(), 100, 1000, 30).forecasts(100) == [:at_stop(100), :due(160)]
+  expect seen_once(readme_route(), 100, 1000, 31).forecasts(100) == [:passed, :due(157)]
+  expect seen_once(readme_route(), 100, 1000, 500).forecasts(100) == [:passed, :at_stop(100)]
+  expect seen_once(readme_route(), 100, 400, 300).forecasts(100) == [:on_detour, :on_detour]
 }
 
 test "a late message counts from when it was sent, and repeats change nothing" {
-  var pair = Pair.new(route_a())
+  var pair = Pair.new(readme_route())
   first = try pair.bus.observe(0, at(0, 0))
   _ = pair.tracker.receive(0, first.bytes())
   second = try pair.bus.observe(65, at(1000, 0))
@@ -68,13 +68,13 @@ test "a late message counts from when it was sent, and repeats change nothing" {
 }
 
 test "a bus that's heard at a stop after being stale is leaving now" {
-  var pair = seen_once(route_a(), 0, 0, 0)
+  var pair = seen_once(readme_route(), 0, 0, 0)
   pair.observe(80, 1000, 0)
   expect pair.forecasts(80) == [:at_stop(80), :due(140)]
 }
 
 test "a bus has been stale if its next message is sent in the tick that it goes stale" {
-  var in_time = seen_once(route_a(), 0, 0, 0), overdue = copy in_time
+  var in_time = seen_once(readme_route(), 0, 0, 0), overdue = copy in_time
   in_time.observe(70, 1000, 0)
   overdue.observe(71, 1000, 0)
   expect in_time.forecasts(71)[0] == :at_stop(90)
@@ -89,7 +89,7 @@ test "a whole lap with no message doesn't start a wait again" {
 }
 
 test "a bus that only looked stale while its message was on its way still waits" {
-  var pair = seen_once(route_a(), 0, 0, 0)
+  var pair = seen_once(readme_route(), 0, 0, 0)
   message = try pair.bus.observe(65, at(1000, 0))
   expect pair.tracker.forecast(75, 0) == :stale
   _ = pair.tracker.receive(75, message.bytes())
@@ -103,15 +103,16 @@ test "on a loop, a stop that's behind is due next time around" {
 }
 
 test "a bus is stale when the clock is set back, so it's leaving when it's next heard" {
-  var pair = seen_once(route_a(), 1000, 0, 0)
+  var pair = seen_once(readme_route(), 1000, 0, 0)
   pair.observe(1010, 1000, 0)
   expect pair.forecasts(1009) == [:stale, :stale]
-  pair.bus = Pair.new(route_a()).bus
+  pair.bus = Pair.new(readme_route()).bus
   pair.observe(500, 1000, 0)
   expect pair.forecasts(500) == [:at_stop(500), :due(560)]
 }
 
 test "a time may be after the last tick" {
   last = (1 << 48) - 1
-  expect seen_once(route_a(), last, 400, 0).forecasts(last) == [:due(last + 60), :due(last + 140)]
+  expect seen_once(readme_route(), last, 400, 0).forecasts(last)
+    == [:due(last + 60), :due(last + 140)]
 }

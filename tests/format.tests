@@ -3,6 +3,7 @@
 import crc
 import random
 import surprises { Bus, Leg, Place, Point, Route, Tracker }
+import ../core/samples { at, readme_route, route_through }
 
 fn low_bytes(number: Int, count: Size) -> List<u8> {
   List.filled_by(count, index => u8.wrap(number >> (8 * index)))
@@ -30,14 +31,12 @@ test "a route's tag is the low byte of the CRC-32 of its start and legs" (
 
 const sent = 100_000
 
-fn street() -> Route {
-  Route.new(Point { x: 0, y: 0 }, [Leg { to: Point { x: 1000, y: 0 }, kmh: 36 }])
-}
+fn street() -> Route { route_through([at(1000, 0)]) }
 
 // Returns the first message of a bus that's some meters north of the street.
 fn message_from(north: Int) -> List<u8> {
   var bus = Bus.new(street())
-  message = bus.observe(sent, Point { x: 500, y: north }) else panic("a bus begins with a message")
+  message = bus.observe(sent, at(500, north)) else panic("a bus begins with a message")
   copy message.bytes()
 }
 
@@ -54,18 +53,11 @@ test "a message of any size is accepted at most 1 time in 256 if it's garbled at
   expect accepted <= 130
 }
 
-fn readme_route() -> Route {
-  Route.new(Point { x: 0, y: 0 }, [
-    Leg { to: Point { x: 1000, y: 0 }, kmh: 36, stop_seconds: 20 },
-    Leg { to: Point { x: 1000, y: 500 }, kmh: 30 },
-  ])
-}
-
 fn with_zeros(bytes: [u8], count: Size) -> List<u8> { concat([bytes, List.filled(count, u8(0))]) }
 
 test "a message is refused with zeros added, and then taken as it was sent" {
   (north, size, along) = each<(Int, Int, Int?)>((0, 6, 400), (300, 7, none))
-  point = Point { x: 400, y: north }
+  point = at(400, north)
   var bus = Bus.new(readme_route()), tracker = Tracker.new(readme_route())
   message = bus.observe(100, point) else panic("a bus begins with a message")
   expect message.bytes().size == size
@@ -89,12 +81,12 @@ test "README.md's example sends and shows what it says" {
   var bus = Bus.new(readme_route()), tracker = Tracker.new(readme_route())
   var log = List<Text>()
   for now in 0..=110 {
-    message = bus.observe(now, Point { x: 10 * min(now, 40), y: 0 }) else continue
+    message = bus.observe(now, at(10 * min(now, 40), 0)) else continue
     log.push("{now} {message.kind} {message.bytes().size}")
     _ = tracker.receive(now, message.bytes())
   }
 
   expect log == ["0 correction 6", "43 correction 6", "103 heartbeat 6"]
-  place = Place { point: Point { x: 400, y: 0 }, along: 400 }
+  place = Place { point: at(400, 0), along: 400 }
   expect tracker.sighting(110) == :live(place) and tracker.sighting(200) == :stale(place, 103)
 }

@@ -1,9 +1,7 @@
 // Generated journeys, through the package's public calls. What's expected is worked out here from
 // the spec's words.
 import surprises { Bus, Leg, Place, Point, Route, Sighting, Terms, Tracker }
-
-type Few = Int where 0 <= it <= 40
-type TownSpeed = u8 where 5 <= it <= 100
+import ../core/samples { Few, TownSpeed }
 
 data Corner { x: i8, y: i8, kmh: TownSpeed, stop_seconds: Few }
 

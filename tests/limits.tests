@@ -1,19 +1,17 @@
 // Limits that README.md admits to, through the package's public calls. These answers aren't what a
 // rider would want, so if one gets better, change README.md with it.
-import surprises { Bus, OutOfOrder, Place, Route, Terms, Tracker }
-import ../core/samples { at, leg, route_l }
+import surprises { Bus, OutOfOrder, Route, Terms, Tracker }
+import ../core/samples { at, leg, layover_route, place }
 import ./pair { Pair, driven }
 
-fn place(x: Int) -> Place { Place { point: at(x, 0), along: x } }
-
 test "a bus that queues just short of a stop is never shown at it" {
-  pair = driven(route_l(), 240, t => at(if t <= 119 { min(10 * t, 965) } else { 990 }, 0))
+  pair = driven(layover_route(), 240, t => at(if t <= 119 { min(10 * t, 965) } else { 990 }, 0))
   expect pair.tracker.sighting(240) == :live(place(965))
   expect pair.forecasts(240) == [:due(244), :due(464)]
 }
 
 test "a bus that skips its layover leaves before its time" {
-  var pair = driven(route_l(), 103, t => at(10 * t, 0))
+  var pair = driven(layover_route(), 103, t => at(10 * t, 0))
   expect pair.forecasts(103) == [:at_stop(217), :due(317)]
   pair.observe(104, 1040, 0)
   expect pair.forecasts(104) == [:passed, :due(200)]
@@ -35,7 +33,7 @@ test "a loop that lists its terminus twice only waits for the first of the two s
 }
 
 test "a bus that drives its route backward is still due" {
-  pair = driven(route_l(), 130, t => at(min(10 * t, 1800 - 10 * t), 0))
+  pair = driven(layover_route(), 130, t => at(min(10 * t, 1800 - 10 * t), 0))
   expect pair.tracker.sighting(130) == :live(place(520))
   expect pair.forecasts(130) == [:due(178), :due(398)]
 }
@@ -55,7 +53,7 @@ test "a detour that crosses the route gives false times" {
 
 test "a working bus goes stale unless the grace covers the gap between its positions" {
   (grace_seconds, is_covered) = each<(u32, Bool)>((10, false), (14, true))
-  var pair = Pair.new(route_l(), Terms { grace_seconds })
+  var pair = Pair.new(layover_route(), Terms { grace_seconds })
   for now in 0..=100 {
     if now % 25 == 0 { pair.observe(now, 0, 0) }
     if now < 95 { continue }
@@ -64,7 +62,7 @@ test "a working bus goes stale unless the grace covers the gap between its posit
 }
 
 test "one tick from the future shuts out a bus's positions until it restarts" {
-  var pair = Pair.new(route_l())
+  var pair = Pair.new(layover_route())
   pair.observe(0, 0, 0)
   expect pair.bus.observe(604_800, at(10, 0)) is not none
   expect pair.bus.observe(2, at(20, 0)) fails OutOfOrder { tick: 2, previous: 604_800 }
@@ -75,7 +73,7 @@ test "one tick from the future shuts out a bus's positions until it restarts" {
 
 test "a message that's 9 to 18 hours late is refused like an early one, and believed later" {
   (refused, offered_again) = each((999, 1000), (40_000, 66_536))
-  var bus = Bus.new(route_l()), tracker = Tracker.new(route_l())
+  var bus = Bus.new(layover_route()), tracker = Tracker.new(layover_route())
   message = bus.observe(1000, at(400, 0)) else panic("a bus begins with a message")
   expect tracker.receive(refused, message.bytes()) fails :ahead_of_clock
   expect tracker.sighting(refused) == :unheard

@@ -1,16 +1,19 @@
 // Examples of a margin on due times, through the package's public calls.
 import surprises { Forecast, Route, Row, Terms, Tracker, board }
-import ../core/samples { at, leg, route_a }
+import ../core/samples { at, leg, readme_route }
 import ./pair { Pair, on_time_until, seen_once }
 
 fn margin(seconds: u16) -> Terms { Terms { margin_seconds: seconds } }
 
-// A bus on route A that has observed once, at tick 100.
-fn on_a(x: Int, y: Int, seconds: u16) -> Pair { seen_once(route_a(), 100, x, y, margin(seconds)) }
+// A bus on README.md's route that has observed once, at tick 100.
+fn on_a(x: Int, y: Int, seconds: u16) -> Pair {
+  seen_once(readme_route(), 100, x, y, margin(seconds))
+}
 
-// A bus on route A that has kept to the timetable as far as x, and waited there up to a tick.
+// A bus on README.md's route that has kept to the timetable as far as x, and waited there up to a
+// tick.
 fn held_at(x: Int, last: Int, terms: Terms) -> Pair {
-  var pair = Pair.new(route_a(), terms)
+  var pair = Pair.new(readme_route(), terms)
   for now in 0..=last { pair.observe(now, min(10 * now, x), 0) }
   pair
 }
@@ -28,7 +31,9 @@ test "there's no margin unless it's set" {
 }
 
 test "the same bytes are sent with a margin, and the bus is shown at the same place" {
-  var plain = Pair.new(route_a()), early = Pair.new(route_a(), margin(30)), sent_at = List<Int>()
+  var plain = Pair.new(readme_route())
+  var early = Pair.new(readme_route(), margin(30))
+  var sent_at = List<Int>()
   for now in 0..=110 {
     position = at(10 * min(now, 40), 0)
     message = early.bus.observe(now, position)
@@ -55,7 +60,7 @@ test "passed, on a detour and unheard are the same with a margin" {
   expect on_a(1000, 31, 30).forecasts(100) == [:passed, :due(127)]
   expect on_a(1000, 500, 30).forecasts(100) == [:passed, :at_stop(100)]
   expect on_a(400, 300, 30).forecasts(100) == [:on_detour, :on_detour]
-  expect Pair.new(route_a(), margin(30)).forecasts(100) == [:unheard, :unheard]
+  expect Pair.new(readme_route(), margin(30)).forecasts(100) == [:unheard, :unheard]
 }
 
 test "the margin is taken off once, however many stops are on the way" {
@@ -70,7 +75,8 @@ test "a margin never puts a time in the past" {
   expect on_a(700, 0, 30).forecasts(100) == [:due(100), :due(180)]
   expect on_a(700, 0, 31).forecasts(100) == [:due(100), :due(179)]
   now = each(0, (1 << 48) - 1)
-  expect seen_once(route_a(), now, 0, 0, margin(65_535)).forecasts(now) == [:due(now), :due(now)]
+  expect seen_once(readme_route(), now, 0, 0, margin(65_535)).forecasts(now)
+    == [:due(now), :due(now)]
 }
 
 test "a stop that's no more than the margin ahead is due when the bus leaves the one that it's at" {
@@ -86,7 +92,7 @@ test "the stops after it keep their whole margin" {
   expect pair.forecasts(60) == [:at_stop(167), :due(167), :due(197)]
 }
 
-// Returns the board for route A's first stop, at tick 100.
+// Returns the board for the first stop of README.md's route, at tick 100.
 fn board_of(pairs: [Pair]) -> List<Row> {
   board(pairs.map(pair => pair.tracker), 100, at(1000, 0), 0)
 }

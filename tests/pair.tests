@@ -1,6 +1,6 @@
 // A bus and its depot, for the tests of forecasts.
 import surprises { Bus, Forecast, Point, Route, Terms, Tracker }
-import ../core/samples { route_b }
+import ../core/samples { shuttle_loop }
 
 pub data Pair { bus: Bus, tracker: Tracker }
 
@@ -36,9 +36,10 @@ pub fn seen_once(route: Route, now: Int, x: Int, y: Int, terms: Terms = Terms {}
   pair
 }
 
-// A bus that has kept to route B's timetable up to a tick, which is no later than its second stop.
+// A bus that has kept to the shuttle loop's timetable up to a tick, which is no later than its
+// second stop.
 pub fn on_time_until(last: Int, terms: Terms = Terms {}) -> Pair {
-  var pair = Pair.new(route_b(), terms)
+  var pair = Pair.new(shuttle_loop(), terms)
   for now in 0..=last {
     pair.observe(now, min(10 * now, 500) + (10 * now - 700).clamp(0, 500), 0)
   }

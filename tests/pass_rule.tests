@@ -1,11 +1,11 @@
 // The rule for passes, on generated drives. The tests know where the bus really is, and work out
 // what's expected from that.
 import random
-import surprises { Bus, Leg, Point, Route, Terms }
+import surprises { Bus, Point, Route, Terms }
+import ../core/samples { Few, at, route_through }
 
-type Few = Int where 0 <= it <= 40
 type Tolerance = Int where 20 <= it <= 50
-type TownSpeed = u8 where 15 <= it <= 60
+type CruisingSpeed = u8 where 15 <= it <= 60
 
 // The same road can be drawn with a few long legs or many short ones.
 table Drawing    | leg_meters: Int | repeats: Int {
@@ -14,8 +14,6 @@ table Drawing    | leg_meters: Int | repeats: Int {
   fine           | 8               | 1
   repeats_points | 20              | 2
 }
-
-fn at(x: Int, y: Int) -> Point { Point { x, y } }
 
 fn between(from: Point, to: Point, part: Int, whole: Int) -> Point {
   at(from.x + (to.x - from.x) * part / whole, from.y + (to.y - from.y) * part / whole)
@@ -32,8 +30,9 @@ fn Drawing.points(self, corners: [Point]) -> List<Point> {
   points
 }
 
-fn route_through(points: [Point], kmh: TownSpeed) -> Route {
-  Route.new(points[0], points[1..].map(to => Leg { to, kmh }))
+// The first corner is the route's start, (0, 0).
+fn Drawing.route(self, corners: [Point], kmh: CruisingSpeed) -> Route {
+  route_through(@points(corners)[1..], kmh)
 }
 
 // Meters to the east in each tick, or meters to the north of a street's eastbound lane.
@@ -49,14 +48,14 @@ fn expect_rule_on_street(
   tolerance: Tolerance,
   lane_gap: LaneGap,
   drawing: Drawing,
-  kmh: TownSpeed,
+  kmh: CruisingSpeed,
   first_pass: Pass,
   moves: List<Move>,
 ) {
   lap: List<Point> = [at(0, 0), at(2000, 0), at(2000, lane_gap), at(0, lane_gap)]
   corners = lap + lap + [at(0, 0)]
   pass_meters = 2000 + lane_gap
-  var bus = Bus.new(route_through(drawing.points(corners), kmh), Terms { tolerance }), now = 0
+  var bus = Bus.new(drawing.route(corners, kmh), Terms { tolerance }), now = 0
   var x = 0
   for driven in 0..=first_pass * pass_meters + 1000 by 10 {
     position = point_at(corners, driven)
@@ -97,7 +96,7 @@ test "a bus changes pass exactly when it has gone back by more than the toleranc
   tolerance: Tolerance,
   lane_gap: LaneGap,
   drawing: Drawing,
-  kmh: TownSpeed,
+  kmh: CruisingSpeed,
   first_pass: Pass,
   moves: List<Move>,
 ) {
@@ -190,13 +189,13 @@ fn drifted(center: Point, radius: Int, edit rng: random.Rng) -> Point {
 test "a bus that drives its route is corrected to where it is, however it waits and drifts" (
   shape: Shape,
   drawing: Drawing,
-  kmh: TownSpeed,
+  kmh: CruisingSpeed,
   tolerance: Tolerance,
   acts: List<Act>,
   seed: u32,
 ) {
   corners = drawing.points(shape.corners())
-  route = route_through(corners, kmh)
+  route = route_through(corners[1..], kmh)
   var bus = Bus.new(route, Terms { tolerance }), rng = random.new(seed)
 
   // Any pass will do for a first position, so the bus starts beyond the street that's driven the
@@ -239,7 +238,7 @@ test "a bus that drives its route is corrected to where it is, however it waits 
 // side, and then drives its first street again.
 test "a bus that's first seen near its route's start is on the pass that begins there" (
   drawing: Drawing,
-  kmh: TownSpeed,
+  kmh: CruisingSpeed,
   tolerance: Tolerance,
   is_loop: Bool,
   seed: u32,
@@ -250,7 +249,7 @@ test "a bus that's first seen near its route's start is on the pass that begins 
     (from, lane) = (drifted(start, 400, edit rng), drifted(start, rng.below(9), edit rng))
     ending = if is_loop { [at(300, 300 * rng.below(2)), start] } else { [at(700, 0), at(900, 0)] }
     corners = List.filled(rng.between(1, 2), start) + [far, from, lane, at(600, lane.y)] + ending
-    route = route_through(drawing.points(corners), kmh)
+    route = drawing.route(corners, kmh)
     var bus = Bus.new(route, Terms { tolerance })
 
     // The very edge of the tolerance is left out, since the first pass may have no step there.
@@ -270,13 +269,13 @@ fn hairpins() -> List<Point> {
 
 test "a bus that only drives on keeps its pass, whatever gaps its positions have" (
   drawing: Drawing,
-  kmh: TownSpeed,
+  kmh: CruisingSpeed,
   tolerance: Tolerance,
   is_returning: Bool,
   gaps: List<(Few, MetersPerTick)>,
 ) {
   corners = hairpins() + hairpins().reversed()[1..]
-  route = route_through(drawing.points(corners), kmh)
+  route = drawing.route(corners, kmh)
   (start, end) = if is_returning { (route.meters / 2, route.meters) } else { (0, route.meters / 2) }
   var bus = Bus.new(route, Terms { tolerance }), now = 0, driven = start
 
@@ -302,7 +301,7 @@ type BlockSide = Int where 120 <= it <= 400
 // loop. No gap takes the bus so far that it could be on the same pass as before.
 test "nor is one moved back to an earlier pass of a street that's driven the same way twice" (
   drawing: Drawing,
-  kmh: TownSpeed,
+  kmh: CruisingSpeed,
   tolerance: Tolerance,
   width: BlockSide,
   height: BlockSide,
@@ -312,7 +311,7 @@ test "nor is one moved back to an earlier pass of a street that's driven the sam
   block: List<Point> = [at(width, 0), at(width, height), at(0, height), at(0, 0)]
   ending = if is_loop { block.map(it => at(it.x, -it.y)) } else { [at(1000, 0), at(2000, 0)] }
   corners = [at(0, 0)] + block + block + ending
-  route = route_through(drawing.points(corners), kmh)
+  route = drawing.route(corners, kmh)
   var bus = Bus.new(route, Terms { tolerance }), rng = random.new(seed), now = 0, driven = 0
   while driven < route.meters * if is_loop { 5 } else { 1 } {
     if bus.observe(now, point_at(corners, driven))?.kind == :correction {
@@ -340,14 +339,14 @@ type Drift = Int where -3 <= it <= 3
 // The bus keeps near the line that it came along, and gets far enough to be clearly past the step.
 test "a turn counts from the farthest point, wherever the street steps aside" (
   drawing: Drawing,
-  kmh: TownSpeed,
+  kmh: CruisingSpeed,
   sidestep: Sidestep,
   north: Drift,
   beyond: Few,
   does_turn: Bool,
 ) {
   out: List<Point> = [at(0, 0), at(400, 0), at(400, sidestep), at(1000, sidestep)]
-  var bus = Bus.new(route_through(drawing.points(out + out.reversed()[1..]), kmh))
+  var bus = Bus.new(drawing.route(out + out.reversed()[1..], kmh))
   farthest = 420 + beyond
   back = if does_turn { bus.terms.tolerance + 1 } else { bus.terms.tolerance - sidestep.abs() }
   for now in 0..50 { _ = bus.observe(now, at(min(10 * now, farthest), north)) }
@@ -361,13 +360,13 @@ type ShortOfTip = Int where 0 <= it <= 15
 
 test "a bus that got near the tip of a dead end has gone round it, wherever it's next seen" (
   drawing: Drawing,
-  kmh: TownSpeed,
+  kmh: CruisingSpeed,
   depth: Depth,
   short: ShortOfTip,
   east: Drift,
 ) {
   out: List<Point> = [at(0, 0), at(400, 0), at(400, depth), at(400, 0), at(1000, 0)]
-  var at_tip = Bus.new(route_through(drawing.points(out + out.reversed()[1..]), kmh))
+  var at_tip = Bus.new(drawing.route(out + out.reversed()[1..], kmh))
   for now in 0..60 {
     _ = at_tip.observe(now, point_at(out, min(10 * now, 400 + depth - short)))
   }

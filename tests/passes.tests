@@ -1,13 +1,7 @@
 // Which pass the depot shows, where a route goes by a place more than once.
 import random
 import surprises { Bus, Leg, Point, Route, Terms, Tracker }
-
-fn at(x: Int, y: Int) -> Point { Point { x, y } }
-
-// A route from (0, 0), at 10 m a second and with no stops.
-fn route_through(corners: [Point]) -> Route {
-  Route.new(at(0, 0), corners.map(to => Leg { to, kmh: 36 }))
-}
+import ../core/samples { at, route_through }
 
 fn one_street() -> Route { route_through([at(1000, 0), at(0, 0)]) }
 
@@ -243,7 +237,7 @@ test "a bus comes back from a detour to its pass, unless it's clearly going the 
 // A street whose return lane is some meters to the north. At this speed, the timetable's steps are
 // 2 m apart, so the outbound lane has none within 30 m of (101, 30).
 fn fast_street(lane: Int) -> Route {
-  Route.new(at(0, 0), [at(1000, 0), at(1000, lane), at(0, lane)].map(to => Leg { to, kmh: 115 }))
+  route_through([at(1000, 0), at(1000, lane), at(0, lane)], kmh: 115)
 }
 
 test "a pass that's too far only by rounding is kept, whatever is shown meanwhile" {

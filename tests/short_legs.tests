@@ -1,7 +1,6 @@
 // Routes that are drawn with a point every few meters, as a map has them.
-import surprises { Bus, Kind, Leg, Place, Point, Route }
-
-fn at(x: Int, y: Int) -> Point { Point { x, y } }
+import surprises { Bus, Kind, Leg, Place, Route }
+import ../core/samples { at, route_through }
 
 // 5 km to the east at 50 km/h, with a stop at each full kilometer.
 fn street(leg_meters: Int, stop_seconds: u16 = 0) -> Route {
@@ -47,7 +46,7 @@ test "a slanted street has its true length" {
 // Each leg is 1.41 m long, and adds 1 or 2 m to `along`.
 test "a turn is followed anywhere on a street of diagonal legs" {
   out = List.filled_by(500, index => at(index + 1, index + 1))
-  route = Route.new(at(0, 0), (out + out.reversed()[1..]).map(to => Leg { to, kmh: 36 }))
+  route = route_through(out + out.reversed()[1..])
   for turn in 200..240 {
     var bus = Bus.new(route)
     for now in 0..=40 {

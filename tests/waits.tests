@@ -1,11 +1,11 @@
 // When a wait at a stop goes on and when it starts again, through the package's public calls.
 import random
 import surprises { Route, Terms, Tracker }
-import ../core/samples { at, leg, route_b, route_l }
+import ../core/samples { at, leg, shuttle_loop, layover_route }
 import ./pair { Pair, seen_once }
 
 // A bus that has kept to the timetable as far as a stop at (1000, 0), and waited up to a tick.
-fn waited_until(last: Int, route: Route = route_l()) -> Pair {
+fn waited_until(last: Int, route: Route = layover_route()) -> Pair {
   var pair = Pair.new(route)
   for now in 0..=last { pair.observe(now, 10 * min(now, 100), 0) }
   pair
@@ -41,7 +41,7 @@ test "a bus that leaves a stop for a detour, and comes straight back, keeps its 
   seed: u32,
 ) {
   var rng = random.new(seed)
-  route = if rng.chance(0.5) { route_l() } else { route_b() }
+  route = if rng.chance(0.5) { layover_route() } else { shuttle_loop() }
   terms = Terms { tolerance: rng.between(10, 50), heartbeat_seconds: u32(rng.between(1, 90)) }
   x = route.stops[0].point.x
   var pair = Pair.new(route, terms), now = x / 10
@@ -109,7 +109,7 @@ test "a bus that restarts at a stop is leaving now, and the depot keeps its wait
 
 test "after either side restarts, they agree once a message is well away from every stop" {
   var pair = waited_until(149)
-  if each(false, true) { pair.restart_bus() } else { pair.tracker = Tracker.new(route_l()) }
+  if each(false, true) { pair.restart_bus() } else { pair.tracker = Tracker.new(layover_route()) }
   for now in 150..=180 { pair.observe(now, 1000, 0) }
   pair.observe(181, 1100, 0)
   expect pair.forecasts(181) == [:passed, :due(271)]
