@@ -1,21 +1,24 @@
-import surprises { Forecast, Row, Tracker, board }
+import surprises { Forecast, Row, Terms, Tracker, board }
 import ../core/samples { at, readme_route, shuttle_loop }
 import ./pair { on_time_until, seen_once }
 
 fn row(bus: Int, stop: Int, forecast: Forecast) -> Row { Row { bus, stop, forecast } }
 
-fn on_a(now: Int, x: Int, y: Int) -> Tracker { seen_once(readme_route(), now, x, y).tracker }
+// The tracker of a bus on README.md's route that has observed once.
+fn heard(now: Int, x: Int, y: Int, margin_seconds: u16 = 0) -> Tracker {
+  seen_once(readme_route(), now, x, y, Terms { margin_seconds }).tracker
+}
 
 fn fleet() -> List<Tracker> {
   [
-    on_a(100, 400, 0),
-    on_a(0, 400, 0),
+    heard(100, 400, 0),
+    heard(0, 400, 0),
     on_time_until(100).tracker,
     Tracker.new(readme_route()),
-    on_a(100, 1000, 0),
-    on_a(100, 1000, 200),
-    on_a(100, 400, 300),
-    on_a(100, 800, 0),
+    heard(100, 1000, 0),
+    heard(100, 1000, 200),
+    heard(100, 400, 300),
+    heard(100, 800, 0),
   ]
 }
 
@@ -40,7 +43,7 @@ test "a bus has two rows at a place that it serves twice" {
 }
 
 test "buses at the stop go by when they leave, and come before one that's due sooner" {
-  trackers = [on_a(200, 900, 0), on_time_until(200).tracker, on_a(200, 1000, 0)]
+  trackers = [heard(200, 900, 0), on_time_until(200).tracker, heard(200, 1000, 0)]
   expect board(trackers, 200, at(1000, 0), 0)
     == [row(2, 0, :at_stop(200)), row(1, 1, :at_stop(237)), row(0, 0, :due(210))]
 }
@@ -55,4 +58,27 @@ test "stale buses and those on a detour go together, by place in the list and th
     row(2, 0, :on_detour),
     row(2, 2, :on_detour),
   ]
+}
+
+test "a board goes by the ticks that it shows, with each tracker's own margin" {
+  trackers = [
+    heard(100, 600, 0),
+    heard(100, 400, 0, margin_seconds: 30),
+    heard(100, 1000, 0, margin_seconds: 30),
+    heard(100, 500, 0, margin_seconds: 10),
+    heard(100, 400, 300, margin_seconds: 30),
+  ]
+  expect board(trackers, 100, at(1000, 0), 0) == [
+    row(2, 0, :at_stop(100)),
+    row(1, 0, :due(130)),
+    row(0, 0, :due(140)),
+    row(3, 0, :due(140)),
+    row(4, 0, :on_detour),
+  ]
+}
+
+test "buses that are due now tie, and come after one that's at the stop" {
+  trackers = [800, 900, 1000].map(x => heard(100, x, 0, margin_seconds: 30))
+  expect board(trackers, 100, at(1000, 0), 0)
+    == [row(2, 0, :at_stop(100)), row(0, 0, :due(100)), row(1, 0, :due(100))]
 }

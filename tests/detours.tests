@@ -1,20 +1,15 @@
 // When a bus is shown on a detour. Distances from the route are worked out here, in floats.
 import random
-import surprises { Bus, Place, Point, Terms, Tracker }
+import surprises { Bus, Place, Point, Terms }
 import ../core/samples { at, route_through }
+import ./pair { Pair }
 
-// Returns what the depot shows after two positions that are 10 ticks apart. The route starts at
-// (0, 0), and is driven at 10 m a second.
+// Returns what the depot shows after two corrections that are 10 ticks apart.
 fn shown_after(corners: [Point], first: Point, second: Point) -> Place {
-  route = route_through(corners)
-  var bus = Bus.new(route), tracker = Tracker.new(route)
-  for (now, position) in [(0, first), (10, second)] {
-    message = bus.observe(now, position) else panic("both positions are surprises")
-    _ = tracker.receive(now, message.bytes())
-  }
-
-  :live(place) = tracker.sighting(10) else panic("every message arrives")
-  place
+  var pair = Pair.new(route_through(corners))
+  expect pair.report(0, first)?.kind == :correction
+  expect pair.report(10, second)?.kind == :correction
+  pair.shown(10)
 }
 
 test "a bus that turns back takes a pass that begins exactly the tolerance away" {

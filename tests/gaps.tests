@@ -1,7 +1,7 @@
 // Which pass a bus is on after a gap in its positions, through the package's public calls.
-import surprises { Route }
+import surprises { Point, Route }
 import ../core/samples { at, leg }
-import ./pair { Pair }
+import ./pair { Pair, driven }
 
 // It goes round a block of 600 m, and so drives the street from 800 to 1000 twice.
 fn round_a_block() -> Route {
@@ -9,33 +9,25 @@ fn round_a_block() -> Route {
   Route.new(at(0, 0), block + [leg(2000, 0)])
 }
 
-// A bus that has kept to that route's timetable up to a tick, which is no later than its first
-// stop.
-fn driven_until(last: Int) -> Pair {
-  var pair = Pair.new(round_a_block())
-  for now in 0..=last {
-    pair.observe(now, min(10 * now, 1000), max(10 * now - 1000, 0))
-  }
-
-  pair
-}
+// Where that route's timetable has a bus, up to its first stop.
+fn on_time(tick: Int) -> Point { at(min(10 * tick, 1000), max(10 * tick - 1000, 0)) }
 
 test "a bus that drives round a block with no GPS isn't moved back to the earlier pass" {
-  var pair = driven_until(105)
+  var pair = driven(round_a_block(), 105, on_time)
   for now in 160..=173 { pair.observe(now, min(10 * now - 800, 900), 0) }
   expect pair.along(173) == 1500 and pair.forecasts(173) == [:passed, :due(283)]
 }
 
 test "one that's no more than the tolerance back after a gap keeps its pass" {
   (x, along) = each((890, 890), (870, 870), (869, 1469))
-  var pair = driven_until(90)
+  var pair = driven(round_a_block(), 90, on_time)
   pair.observe(150, x, 0)
   expect pair.along(150) == along
 }
 
 test "a bus can have driven 30 m for each tick that it missed, and no more" {
   (missed, x, along) = each((18, 840, 1440), (18, 841, 841), (19, 841, 1441), (0, 840, 840))
-  var pair = driven_until(90)
+  var pair = driven(round_a_block(), 90, on_time)
   pair.observe(91 + missed, x, 0)
   expect pair.along(91 + missed) == along
 }
@@ -53,21 +45,21 @@ test "driving on goes forward round a loop, even for over half of it" {
 
 // These two positions are 48 m apart by the route, and 25 m in a straight line.
 test "drift across the inside of a corner isn't going back, even after a gap" {
-  var pair = driven_until(99)
+  var pair = driven(round_a_block(), 99, on_time)
   pair.observe(100, 992, 20)
   for now in 200..240 { pair.observe(now, 972, 5) }
   expect pair.along(239) == 972
 }
 
 test "a bus that one bad position has turned isn't driven on backward to an earlier pass" {
-  var pair = driven_until(105)
+  var pair = driven(round_a_block(), 105, on_time)
   for ticks, x in [850, 900, 850] { pair.observe(160 + ticks, x, 0) }
   pair.observe(200, 950, 0)
   expect pair.along(200) == 1550
 }
 
 test "a bus whose last position before the gap was off its route isn't moved back either" {
-  var pair = driven_until(105)
+  var pair = driven(round_a_block(), 105, on_time)
   if each(false, true) { pair.observe(140, 900, 100) }
   pair.observe(141, 1040, 140)
   pair.observe(170, 850, 0)

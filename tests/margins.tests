@@ -1,33 +1,20 @@
 // Examples of a margin on due times, through the package's public calls.
-import surprises { Forecast, Route, Row, Terms, Tracker, board }
+import surprises { Route, Terms }
 import ../core/samples { at, leg, readme_route }
-import ./pair { Pair, on_time_until, seen_once }
+import ./pair { Pair, held_at, on_time_until, seen_once }
 
 fn margin(seconds: u16) -> Terms { Terms { margin_seconds: seconds } }
 
-// A bus on README.md's route that has observed once, at tick 100.
-fn on_a(x: Int, y: Int, seconds: u16) -> Pair {
-  seen_once(readme_route(), 100, x, y, margin(seconds))
-}
-
-// A bus on README.md's route that has kept to the timetable as far as x, and waited there up to a
-// tick.
-fn held_at(x: Int, last: Int, terms: Terms) -> Pair {
-  var pair = Pair.new(readme_route(), terms)
-  for now in 0..=last { pair.observe(now, min(10 * now, x), 0) }
-  pair
-}
-
 test "each stop is due earlier by the margin, until the bus is stale" {
-  expect held_at(400, 20, margin(30)).forecasts(20) == [:due(70), :due(150)]
-  pair = held_at(400, 110, margin(30))
+  expect held_at(readme_route(), 400, 20, margin(30)).forecasts(20) == [:due(70), :due(150)]
+  pair = held_at(readme_route(), 400, 110, margin(30))
   expect pair.forecasts(110) == [:due(140), :due(220)]
   expect pair.forecasts(173) == [:due(203), :due(283)]
   expect pair.forecasts(174) == [:stale, :stale]
 }
 
 test "there's no margin unless it's set" {
-  expect held_at(400, 20, Terms {}).forecasts(20) == [:due(100), :due(180)]
+  expect held_at(readme_route(), 400, 20, Terms {}).forecasts(20) == [:due(100), :due(180)]
 }
 
 test "the same bytes are sent with a margin, and the bus is shown at the same place" {
@@ -52,14 +39,16 @@ test "the same bytes are sent with a margin, and the bus is shown at the same pl
 }
 
 test "the tick of leaving has no margin" {
-  expect held_at(1000, 110, margin(30)).forecasts(110) == [:at_stop(117), :due(147)]
-  expect held_at(1000, 140, margin(30)).forecasts(140) == [:at_stop(140), :due(170)]
+  expect held_at(readme_route(), 1000, 110, margin(30)).forecasts(110) == [:at_stop(117), :due(147)]
+  expect held_at(readme_route(), 1000, 140, margin(30)).forecasts(140) == [:at_stop(140), :due(170)]
 }
 
 test "passed, on a detour and unheard are the same with a margin" {
-  expect on_a(1000, 31, 30).forecasts(100) == [:passed, :due(127)]
-  expect on_a(1000, 500, 30).forecasts(100) == [:passed, :at_stop(100)]
-  expect on_a(400, 300, 30).forecasts(100) == [:on_detour, :on_detour]
+  expect seen_once(readme_route(), 100, 1000, 31, margin(30)).forecasts(100) == [:passed, :due(127)]
+  expect seen_once(readme_route(), 100, 1000, 500, margin(30)).forecasts(100)
+    == [:passed, :at_stop(100)]
+  expect seen_once(readme_route(), 100, 400, 300, margin(30)).forecasts(100)
+    == [:on_detour, :on_detour]
   expect Pair.new(readme_route(), margin(30)).forecasts(100) == [:unheard, :unheard]
 }
 
@@ -71,9 +60,9 @@ test "the margin is taken off once, however many stops are on the way" {
 }
 
 test "a margin never puts a time in the past" {
-  expect on_a(700, 0, 29).forecasts(100) == [:due(101), :due(181)]
-  expect on_a(700, 0, 30).forecasts(100) == [:due(100), :due(180)]
-  expect on_a(700, 0, 31).forecasts(100) == [:due(100), :due(179)]
+  expect seen_once(readme_route(), 100, 700, 0, margin(29)).forecasts(100) == [:due(101), :due(181)]
+  expect seen_once(readme_route(), 100, 700, 0, margin(30)).forecasts(100) == [:due(100), :due(180)]
+  expect seen_once(readme_route(), 100, 700, 0, margin(31)).forecasts(100) == [:due(100), :due(179)]
   now = each(0, (1 << 48) - 1)
   expect seen_once(readme_route(), now, 0, 0, margin(65_535)).forecasts(now)
     == [:due(now), :due(now)]
@@ -81,8 +70,9 @@ test "a margin never puts a time in the past" {
 
 test "a stop that's no more than the margin ahead is due when the bus leaves the one that it's at" {
   (now, seconds) = (each(100, 110), each(60, 70, 65_535))
-  expect held_at(1000, now, margin(u16(seconds))).forecasts(now) == [:at_stop(117), :due(117)]
-  expect held_at(1000, now, margin(59)).forecasts(now) == [:at_stop(117), :due(118)]
+  expect held_at(readme_route(), 1000, now, margin(u16(seconds))).forecasts(now)
+    == [:at_stop(117), :due(117)]
+  expect held_at(readme_route(), 1000, now, margin(59)).forecasts(now) == [:at_stop(117), :due(118)]
 }
 
 test "the stops after it keep their whole margin" {
@@ -90,33 +80,4 @@ test "the stops after it keep their whole margin" {
     Pair.new(Route.new(at(0, 0), [leg(500, 0, 120), leg(700, 0, 20), leg(900, 0)]), margin(30))
   for now in 0..=60 { pair.observe(now, 10 * min(now, 50), 0) }
   expect pair.forecasts(60) == [:at_stop(167), :due(167), :due(197)]
-}
-
-// Returns the board for the first stop of README.md's route, at tick 100.
-fn board_of(pairs: [Pair]) -> List<Row> {
-  board(pairs.map(pair => pair.tracker), 100, at(1000, 0), 0)
-}
-
-fn row(bus: Int, forecast: Forecast) -> Row { Row { bus, stop: 0, forecast } }
-
-test "a board goes by the ticks that it shows, with each tracker's own margin" {
-  pairs = [
-    on_a(600, 0, 0),
-    on_a(400, 0, 30),
-    on_a(1000, 0, 30),
-    on_a(500, 0, 10),
-    on_a(400, 300, 30),
-  ]
-  expect board_of(pairs) == [
-    row(2, :at_stop(100)),
-    row(1, :due(130)),
-    row(0, :due(140)),
-    row(3, :due(140)),
-    row(4, :on_detour),
-  ]
-}
-
-test "buses that are due now tie, and come after one that's at the stop" {
-  expect board_of([on_a(800, 0, 30), on_a(900, 0, 30), on_a(1000, 0, 30)])
-    == [row(2, :at_stop(100)), row(0, :due(100)), row(1, :due(100))]
 }

@@ -1,6 +1,6 @@
-// A bus and its depot, for the tests of forecasts.
-import surprises { Bus, Forecast, Point, Route, Terms, Tracker }
-import ../core/samples { shuttle_loop }
+// A bus and its depot, for any test in which the radio works.
+import surprises { Bus, Forecast, Message, Place, Point, Route, Terms, Tracker }
+import ../core/samples { at, shuttle_loop }
 
 pub data Pair { bus: Bus, tracker: Tracker }
 
@@ -8,14 +8,22 @@ pub fn Pair.new(route: Route, terms: Terms = Terms {}) -> Pair {
   Pair { bus: Bus.new(route, terms), tracker: Tracker.new(route, terms) }
 }
 
-// The message, if there is one, arrives at once.
-pub fn Pair.observe(edit self, now: Int, x: Int, y: Int) {
-  if @bus.observe(now, Point { x, y }) is some(message) {
-    _ = @tracker.receive(now, message.bytes())
-  }
+// Gives the bus a position. Its message, if there is one, arrives at once and is returned.
+pub fn Pair.report(edit self, now: Int, position: Point) -> Message? {
+  message = try @bus.observe(now, position)
+  _ = @tracker.receive(now, message.bytes())
+  message
 }
 
+pub fn Pair.observe(edit self, now: Int, x: Int, y: Int) { _ = @report(now, at(x, y)) }
+
 pub fn Pair.restart_bus(edit self) { @bus = Bus.new(@bus.route, @bus.terms) }
+
+// Returns where the depot shows the bus, which has to be live.
+pub fn Pair.shown(self, now: Int) -> Place {
+  :live(place) = @tracker.sighting(now) else panic("every message arrives")
+  place
+}
 
 pub fn Pair.along(self, now: Int) -> Int { @bus.guess(now)?.along else panic("it's on the route") }
 
@@ -36,17 +44,6 @@ pub fn seen_once(route: Route, now: Int, x: Int, y: Int, terms: Terms = Terms {}
   pair
 }
 
-// A bus that has kept to the shuttle loop's timetable up to a tick, which is no later than its
-// second stop.
-pub fn on_time_until(last: Int, terms: Terms = Terms {}) -> Pair {
-  var pair = Pair.new(shuttle_loop(), terms)
-  for now in 0..=last {
-    pair.observe(now, min(10 * now, 500) + (10 * now - 700).clamp(0, 500), 0)
-  }
-
-  pair
-}
-
 // A bus that has observed at every tick from 0 to `last`.
 pub fn driven(
   route: Route,
@@ -55,10 +52,16 @@ pub fn driven(
   terms: Terms = Terms {},
 ) -> Pair {
   var pair = Pair.new(route, terms)
-  for now in 0..=last {
-    position = position_at(now)
-    pair.observe(now, position.x, position.y)
-  }
-
+  for now in 0..=last { _ = pair.report(now, position_at(now)) }
   pair
+}
+
+// A bus that has driven east at 36 km/h as far as x, and waited there up to a tick.
+pub fn held_at(route: Route, x: Int, last: Int, terms: Terms = Terms {}) -> Pair {
+  driven(route, last, t => at(min(10 * t, x), 0), terms)
+}
+
+// A bus that has kept to the shuttle loop's timetable up to a tick, no later than its second stop.
+pub fn on_time_until(last: Int, terms: Terms = Terms {}) -> Pair {
+  driven(shuttle_loop(), last, t => at(min(10 * t, 500) + (10 * t - 700).clamp(0, 500), 0), terms)
 }

@@ -1,7 +1,8 @@
 // Which pass the depot shows, where a route goes by a place more than once.
 import random
-import surprises { Bus, Leg, Point, Route, Terms, Tracker }
+import surprises { Bus, Leg, Point, Route, Terms }
 import ../core/samples { at, route_through }
+import ./pair { Pair }
 
 fn one_street() -> Route { route_through([at(1000, 0), at(0, 0)]) }
 
@@ -18,15 +19,11 @@ fn expect_about(
   along_at: fn(Int) -> Int,
   position_at: fn(Int) -> Point,
 ) {
-  var bus = Bus.new(route), tracker = Tracker.new(route)
+  var pair = Pair.new(route)
   for now in 0..=last {
-    if bus.observe(now, position_at(now)) is some(message) {
-      _ = tracker.receive(now, message.bytes())
-    }
-
+    _ = pair.report(now, position_at(now))
     if now < first { continue }
-    :live(place) = tracker.sighting(now) else panic("every message arrives")
-    expect place.along is some(along) and (along - along_at(now)).abs() <= 40
+    expect pair.shown(now).along is some(along) and (along - along_at(now)).abs() <= 40
   }
 }
 

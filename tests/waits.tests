@@ -2,17 +2,10 @@
 import random
 import surprises { Route, Terms, Tracker }
 import ../core/samples { at, leg, shuttle_loop, layover_route }
-import ./pair { Pair, seen_once }
-
-// A bus that has kept to the timetable as far as a stop at (1000, 0), and waited up to a tick.
-fn waited_until(last: Int, route: Route = layover_route()) -> Pair {
-  var pair = Pair.new(route)
-  for now in 0..=last { pair.observe(now, 10 * min(now, 100), 0) }
-  pair
-}
+import ./pair { Pair, held_at, seen_once }
 
 test "one bad position that's off the route doesn't start a wait again" {
-  var pair = waited_until(199)
+  var pair = held_at(layover_route(), 1000, 199)
   pair.observe(200, 1000, 35)
   expect pair.forecasts(200) == [:on_detour, :on_detour]
   pair.observe(201, 1000, 0)
@@ -21,7 +14,7 @@ test "one bad position that's off the route doesn't start a wait again" {
 
 test "nor does one that's up to twice the tolerance past the stop, but any other does" {
   (x, leaving) = each((1060, 217), (1061, 321), (960, 321))
-  var pair = waited_until(199)
+  var pair = held_at(layover_route(), 1000, 199)
   pair.observe(200, x, 0)
   pair.observe(201, 1000, 0)
   expect pair.forecasts(201) == [:at_stop(leaving), :due(leaving + 100)]
@@ -67,7 +60,7 @@ test "a bus that leaves a stop for a detour, and comes straight back, keeps its 
 
 test "a wait lasts through any mix of detours and positions just past its stop" {
   (far, leaving) = each((1060, 217), (1061, 324))
-  var pair = waited_until(199)
+  var pair = held_at(layover_route(), 1000, 199)
   for ticks, (x, y) in [(1000, 35), (far, 0), (1060, 100), (1040, 0), (1000, 0)] {
     pair.observe(200 + ticks, x, y)
   }
@@ -86,21 +79,21 @@ test "past a stop goes forward round a loop" {
 
 test "a wait is forgotten if the bus is stale before its detour" {
   (left, leaving) = each((190, 217), (191, 312))
-  var pair = waited_until(120)
+  var pair = held_at(layover_route(), 1000, 120)
   pair.observe(left, 1000, 100)
   pair.observe(left + 1, 1000, 0)
   expect pair.forecasts(left + 1)[0] == :at_stop(leaving)
 }
 
 test "after a loss, the sides agree once a message is over twice the tolerance from every stop" {
-  var pair = waited_until(149)
+  var pair = held_at(layover_route(), 1000, 149)
   _ = pair.bus.observe(150, at(500, 0))
   for ticks, x in [1061, 1000] { pair.observe(151 + ticks, x, 0) }
   expect pair.forecasts(152) == [:at_stop(272), :due(372)]
 }
 
 test "a bus that restarts at a stop is leaving now, and the depot keeps its wait" {
-  var pair = waited_until(149)
+  var pair = held_at(layover_route(), 1000, 149)
   pair.restart_bus()
   pair.observe(150, 1000, 0)
   expect pair.tracker.forecast(150, 0) == :at_stop(217)
@@ -108,7 +101,7 @@ test "a bus that restarts at a stop is leaving now, and the depot keeps its wait
 }
 
 test "after either side restarts, they agree once a message is well away from every stop" {
-  var pair = waited_until(149)
+  var pair = held_at(layover_route(), 1000, 149)
   if each(false, true) { pair.restart_bus() } else { pair.tracker = Tracker.new(layover_route()) }
   for now in 150..=180 { pair.observe(now, 1000, 0) }
   pair.observe(181, 1100, 0)
