@@ -80,12 +80,12 @@ fn repeated(pattern: [ShortLeg], count: Size) -> List<Leg> {
   legs
 }
 
-test "so it is after many short legs" (first: ShortLeg, others: List<ShortLeg>) {
+test "the timetable is true after many short legs" (first: ShortLeg, others: List<ShortLeg>) {
   expect_true_timetable(repeated([first] + others, 2000))
 }
 
 // Each leg takes 1.48 steps, so this is nearly the longest trip that there can be.
-test "so it is after 700,000 of them" {
+test "the timetable is true after 700,000 short legs" {
   expect_true_timetable(
     repeated([ShortLeg { east: 1, north: 1, kmh: 55, has_stop: false }], 700_000)
   )

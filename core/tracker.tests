@@ -39,7 +39,7 @@ test "a repeat doesn't make a dead radio look alive" {
   expect tracker.sighting(1100) == :stale(place(100), 1000)
 }
 
-test "nor does a repeat at any tick until its stamp comes round again" {
+test "a repeat revives no dead radio at any tick until its stamp comes round again" {
   var tracker = Tracker.new(corner())
   bytes = message(1000, 100)
   for now in 1071..1000 + (1 << 16) {
@@ -77,7 +77,7 @@ test "an older message causes no doubt once the clock has caught up" {
   expect tracker.sighting(1020) == :live(place(700))
 }
 
-test "nor does a refused one" {
+test "a refused message causes no doubt while the clock is behind" {
   var tracker = Tracker.new(corner())
   _ = tracker.receive(1010, message(1010, 600))
   expect tracker.receive(1009, message(1010, 600)) fails :ahead_of_clock
@@ -85,7 +85,7 @@ test "nor does a refused one" {
   expect tracker.sighting(1020) == :live(place(700))
 }
 
-test "only a message that's newer than both ends a doubt" {
+test "a doubt only ends with a message that's newer than the one in doubt" {
   var tracker = Tracker.new(corner())
   _ = tracker.receive(1010, message(1010, 600))
   _ = tracker.receive(1009, message(1005, 100))

@@ -9,7 +9,7 @@ fn bytes_of(route: Route, guess: Guess, kind: Kind = :correction) -> List<u8> {
 }
 
 // These bytes were worked out by a separate program, from the description of the format.
-test "the format" {
+test "a message's bytes are as the format says" {
   expect corner().tag == 124
   expect bytes_of(corner(), :on_route(0xa05, 4), :heartbeat) == [0x34, 0x12, 0x59, 0xa0, 0x00, 0x63]
   expect bytes_of(corner(), :off_route(at(-70, 300))) == [0x34, 0x12, 0x74, 0x7f, 0x2c, 0x41, 0xe8]

@@ -21,7 +21,7 @@ test "a bus that restarts on a clock that's set back is stale until it sends som
   expect pair.forecasts(164) == [:due(544)]
 }
 
-test "so is one that doesn't restart, if an old message arrives while the clock is behind" {
+test "a bus that doesn't restart stays stale if an old message arrives while the clock is behind" {
   has_copy = each(true, false)
   var pair = Pair.new(layover_route())
   first = try pair.bus.observe(0, at(0, 0))

@@ -10,24 +10,24 @@ fn round_a_block() -> Route {
 }
 
 // Where that route's timetable has a bus, up to its first stop.
-fn on_time(tick: Int) -> Point { at(min(10 * tick, 1000), max(10 * tick - 1000, 0)) }
+fn on_timetable(tick: Int) -> Point { at(min(10 * tick, 1000), max(10 * tick - 1000, 0)) }
 
 test "a bus that drives round a block with no GPS isn't moved back to the earlier pass" {
-  var pair = driven(round_a_block(), 105, on_time)
+  var pair = driven(round_a_block(), 105, on_timetable)
   for now in 160..=173 { pair.observe(now, min(10 * now - 800, 900), 0) }
   expect pair.along(173) == 1500 and pair.forecasts(173) == [:passed, :due(283)]
 }
 
-test "one that's no more than the tolerance back after a gap keeps its pass" {
+test "a bus that's no more than the tolerance back after a gap keeps its pass" {
   (x, along) = each((890, 890), (870, 870), (869, 1469))
-  var pair = driven(round_a_block(), 90, on_time)
+  var pair = driven(round_a_block(), 90, on_timetable)
   pair.observe(150, x, 0)
   expect pair.along(150) == along
 }
 
 test "a bus can have driven 30 m for each tick that it missed, and no more" {
   (missed, x, along) = each((18, 840, 1440), (18, 841, 841), (19, 841, 1441), (0, 840, 840))
-  var pair = driven(round_a_block(), 90, on_time)
+  var pair = driven(round_a_block(), 90, on_timetable)
   pair.observe(91 + missed, x, 0)
   expect pair.along(91 + missed) == along
 }
@@ -45,28 +45,28 @@ test "driving on goes forward round a loop, even for over half of it" {
 
 // These two positions are 48 m apart by the route, and 25 m in a straight line.
 test "drift across the inside of a corner isn't going back, even after a gap" {
-  var pair = driven(round_a_block(), 99, on_time)
+  var pair = driven(round_a_block(), 99, on_timetable)
   pair.observe(100, 992, 20)
   for now in 200..240 { pair.observe(now, 972, 5) }
   expect pair.along(239) == 972
 }
 
 test "a bus that one bad position has turned isn't driven on backward to an earlier pass" {
-  var pair = driven(round_a_block(), 105, on_time)
+  var pair = driven(round_a_block(), 105, on_timetable)
   for ticks, x in [850, 900, 850] { pair.observe(160 + ticks, x, 0) }
   pair.observe(200, 950, 0)
   expect pair.along(200) == 1550
 }
 
-test "a bus whose last position before the gap was off its route isn't moved back either" {
-  var pair = driven(round_a_block(), 105, on_time)
+test "a bus whose last position before a gap was off its route isn't moved to an earlier pass" {
+  var pair = driven(round_a_block(), 105, on_timetable)
   if each(false, true) { pair.observe(140, 900, 100) }
   pair.observe(141, 1040, 140)
   pair.observe(170, 850, 0)
   expect pair.along(170) == 1450
 }
 
-test "one that rejoins after a gap still takes a pass that's ahead and goes its way" {
+test "a bus that rejoins after a gap takes a pass that's ahead and goes its way" {
   var pair = Pair.new(Route.new(at(0, 0), [leg(1000, 0), leg(0, 0), leg(0, 1000)]))
   for now in 0..=40 { pair.observe(now, 10 * now, 0) }
   pair.observe(80, 800, 100)

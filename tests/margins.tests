@@ -75,7 +75,7 @@ test "a stop that's no more than the margin ahead is due when the bus leaves the
   expect held_at(readme_route(), 1000, now, margin(59)).forecasts(now) == [:at_stop(117), :due(118)]
 }
 
-test "the stops after it keep their whole margin" {
+test "a stop that's more than the margin ahead keeps its whole margin, even after a close one" {
   var pair =
     Pair.new(Route.new(at(0, 0), [leg(500, 0, 120), leg(700, 0, 20), leg(900, 0)]), margin(30))
   for now in 0..=60 { pair.observe(now, 10 * min(now, 50), 0) }

@@ -104,7 +104,7 @@ test "a bus changes pass exactly when it has gone back by more than the toleranc
 }
 
 // The test above seldom gets there.
-test "so does one that's exactly the tolerance from the return lane" (
+test "a bus that's exactly the tolerance from the return lane changes pass only when it turns" (
   drawing: Drawing,
   is_fast: Bool,
   first_pass: Pass,
@@ -299,7 +299,7 @@ type BlockSide = Int where 120 <= it <= 400
 
 // The route goes round a block twice, and on to a second block, which it may go round to make a
 // loop. No gap takes the bus so far that it could be on the same pass as before.
-test "nor is one moved back to an earlier pass of a street that's driven the same way twice" (
+test "no gap moves a bus back to an earlier pass of a street that's driven the same way twice" (
   drawing: Drawing,
   kmh: CruisingSpeed,
   tolerance: Tolerance,

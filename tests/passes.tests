@@ -118,7 +118,7 @@ test "a bus has gone round a turnaround if it got within half the tolerance, at 
   expect along_after(route, drive_to(980) + [at(984, 0)] + wait_at(back.x, back.y)) == 965
 }
 
-test "so has one at the point where a loop starts over" {
+test "a bus has gone round a turnaround at a loop's start if it got within half the tolerance" {
   route = route_through([at(-1000, 200), at(-1000, 0), at(0, 0)])
   expect along_after(route, drive_on(-500, -20) + [at(-15, 0)] + wait_at(-35, 7)) == 36
 }

@@ -22,7 +22,7 @@ test "a bus at the start of its route has all its stops ahead, even if it has re
   expect pair.forecasts(100)[0] == :at_stop(117)
 }
 
-test "so has one within the tolerance of the start, but not one that's farther" {
+test "a first position is on the first pass within the tolerance of the start, but not farther" {
   expect seen_once(through_start(), 0, 0, 20).along(0) <= 1
   expect seen_once(through_start(), 0, 0, 31).along(0) == 2769
 }

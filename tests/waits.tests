@@ -12,7 +12,7 @@ test "one bad position that's off the route doesn't start a wait again" {
   expect pair.forecasts(201) == [:at_stop(217), :due(317)]
 }
 
-test "nor does one that's up to twice the tolerance past the stop, but any other does" {
+test "a bad position on the route restarts a wait unless it's up to twice the tolerance past" {
   (x, leaving) = each((1060, 217), (1061, 321), (960, 321))
   var pair = held_at(layover_route(), 1000, 199)
   pair.observe(200, x, 0)
@@ -20,7 +20,7 @@ test "nor does one that's up to twice the tolerance past the stop, but any other
   expect pair.forecasts(201) == [:at_stop(leaving), :due(leaving + 100)]
 }
 
-test "nor does a heartbeat that shows a guess that has just driven on" {
+test "a heartbeat that shows a guess that has just driven on doesn't start a wait again" {
   var pair = Pair.new(Route.new(at(0, 0), [leg(1000, 0, 137), leg(2000, 0)]))
   for now in 0..=240 { pair.observe(now, min(10 * now, 1005), 0) }
   expect pair.forecasts(240)[0] == :passed
