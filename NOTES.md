@@ -37,9 +37,6 @@ There are none.
 - A repeated point is a leg of no length. It takes 1/16 s, and any stop time that it has.
 - A correction also sets a pace, from standing still to 1¾ of the usual speed, so a red light or a slow street doesn't cost a message every few seconds.
 - A bus with no GPS position sends nothing, and so goes stale. A bus that restarts begins with a correction.
-- `observe` refuses a tick that isn't later than the one before.
-- A message that's stamped later than the depot's clock is refused, and can be offered again at a later tick. So the depot's clock mustn't run behind the buses'.
-- A stamp has 16 bits. So a message that's 9 to 18 hours late is refused.
 - The check of a message in the first format is right for 1 of the 255 other tags. So a bus that missed the update and also has the wrong route can be believed, about as often as two routes share a tag.
 - A message replaces the old guess in the tick that it's sent, so the old guess reaches no stop in that tick.
 - The stop that a bus was last at may be one that only its guess reached. A stop that the guess passes between two ticks doesn't count, and nor does leaving a stop and getting round to it again between two ticks.

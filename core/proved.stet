@@ -1,6 +1,6 @@
 // Laws about a bus and its depot together. Each is a function that makes the real calls, with real
 // bytes between them. They're only here for their proofs. The laws are in laws/, by subject, and
-// this file has the terms that they share.
+// this file has the terms that they share. README.md names the law behind each of its sentences.
 part laws/positions, laws/losses, laws/bytes, laws/forecasts, laws/margins
 
 import ./bus { Bus }
